@@ -1,0 +1,189 @@
+// The shelf as a folder that many processes share.
+//
+//     shelf.lock           marks the folder as a shelf, and is locked by whoever changes it
+//     records/000007.json  why input 7 was admitted. A record is never changed or removed
+//     inputs/000007        its bytes, until it has been replaced
+//
+// Saving a record is the one step that admits an input. The input's file is saved before that, and
+// the files that it replaces are removed after, so a crash can only leave too many.
+import codec
+import io
+import json { Json }
+import sha256
+import ./shelf { Input, InputId, Refusal, Shelf }
+
+const lock_name = "shelf.lock"
+const subfolders: List<Text> = ["records", "inputs"]
+
+// `gained` lists the checkpoints that the input added or reached with fewer bytes.
+data Record { input: Input, gained: List<Text> }
+Record is Json { is_saved = true }
+
+pub type Problem = not_a_shelf | not_empty | damaged(file: Text, why: Literal)
+
+pub Problem is Shown {
+  fn text(self) -> LogLine {
+    match self {
+      :not_a_shelf => "that folder isn't a shelf (`shelf init` makes one)"
+      :not_empty => "that folder has other files in it"
+      :damaged(file, why) => "the shelf is damaged: {file} {why}"
+    }
+  }
+}
+
+// `shelf` is what the records say, as far as they've been read, and `last_record` is the last of
+// those.
+pub type Store { pub readonly folder: io.Folder, pub readonly shelf: Shelf, last_record: List<u8> }
+
+// Makes an empty shelf, or leaves one that's there as it is.
+pub fn create(path: Path) {
+  folder = io.Folder.open_or_create(path)
+
+  // The lock file comes first, so whatever another `create` has made is never seen without it.
+  if not folder.list_names().is_empty() and not folder.exists(lock_name) { fail Problem.not_empty }
+  _ = folder.open_to_write(lock_name)
+  for name in subfolders { folder.make_folders(name) }
+}
+
+pub fn open_to_read(path: Path) -> Store { load(io.Folder.open_to_read(path)) }
+
+// Also clears away what a crash has left.
+pub fn open_to_edit(path: Path) -> Store {
+  var store = load(io.Folder.open_to_edit(path))
+  _lock = store.lock()
+  store.remove_unkept()
+  store
+}
+
+fn load(take folder: io.Folder) -> Store {
+  if not folder.exists(lock_name) { fail Problem.not_a_shelf }
+
+  // The listing comes first, so that a record that's added meanwhile can't look like one after a
+  // gap.
+  listed = folder.list_names("records").filter_map(name => parse_id(try name.strip_suffix(".json")))
+  var store = Store { folder, shelf: Shelf.new(), last_record: [] }
+  store.catch_up()
+  if listed.any(id => not store.shelf.has_input(id)) {
+    fail Problem.damaged(record_file(store.shelf.next_id()), "is missing")
+  }
+
+  store
+}
+
+fn record_file(id: InputId) -> Text { "records/{id.zero_pad(6)}.json" }
+
+pub fn input_file(id: InputId) -> Text { "inputs/{id.zero_pad(6)}" }
+
+fn parse_id(name: Str) -> InputId? {
+  id = try InputId.of(try name.parse_digits(10))
+  if name == id.zero_pad(6) { id } else { none }
+}
+
+fn fingerprint(bytes: [u8]) -> Text { codec.hex(sha256.sha256(bytes)) }
+
+fn Store.read_if_there(self, file: Str) -> List<u8>? {
+  @folder.read(file) catch io.Error { reason: :missing, .. } { none }
+}
+
+// Reads the records that have been added since the last time. That needs no lock.
+fn Store.catch_up(edit self) {
+  loop {
+    file = record_file(@shelf.next_id())
+    saved = @read_if_there(file) else return
+    record = json.decode_saved<Record>(saved) catch _ {
+      fail Problem.damaged(file, "can't be read as a record")
+    }
+
+    _ = @shelf.admit(record.input, record.gained) catch _ {
+      fail Problem.damaged(file, "doesn't follow from the records before it")
+    }
+
+    @last_record = saved
+  }
+}
+
+// Keeps other writers out until the result is dropped, and brings `shelf` up to date.
+pub fn Store.lock(edit self) -> io.File {
+  lock = @folder.open_to_write(lock_name, create: false)
+  lock.lock()
+
+  // Someone may have emptied the folder and begun a new shelf in it.
+  if InputId.of(@shelf.inputs.size) is some(last) {
+    if @read_if_there(record_file(last)) != @last_record {
+      fail Problem.damaged(record_file(last), "has changed since it was read")
+    }
+  }
+
+  @catch_up()
+
+  // A writer may have been killed before its record was durable, and we're about to rely on it.
+  @folder.sync("records")
+  lock
+}
+
+pub data Offer { bytes: [u8], reached: [Text], parent: InputId?, tester: Str }
+
+// Admits the input if it gains anything over the shelf as it is now, and otherwise returns none.
+pub fn Store.offer(edit self, offer: Offer) -> InputId? {
+  _lock = @lock()
+  if offer.parent is some(parent) and not @shelf.has_input(parent) { fail Refusal.unknown_parent }
+  size = offer.bytes.size
+  gained = @shelf.gains(size, offer.reached)
+  if gained.is_empty() { return none }
+
+  id = @shelf.next_id()
+  input = Input {
+    size,
+    parent: offer.parent,
+    tester: offer.tester,
+    sha256: fingerprint(offer.bytes),
+  }
+
+  @save_input(id, offer.bytes)
+  @save_record(id, Record { input, gained })
+  @catch_up()
+  @remove_unkept()
+  id
+}
+
+fn Store.save_input(self, id: InputId, bytes: [u8]) { @folder.save(input_file(id), bytes) }
+
+fn Store.save_record(self, id: InputId, record: Record) {
+  @folder.save_new(record_file(id), "{json.encode(record)}\n")
+}
+
+// Removes the inputs that have been replaced, and one whose record was never saved. The caller
+// holds the lock. If the files and the records disagree in any other way, nothing is removed.
+fn Store.remove_unkept(self) {
+  present = Set.of(@folder.list_names("inputs").filter_map(parse_id))
+  kept = @shelf.kept()
+  for id in kept {
+    if not present.has(id) { fail Problem.damaged(input_file(id), "is missing") }
+  }
+
+  if present.any(id => id > @shelf.next_id()) {
+    fail Problem.damaged(record_file(@shelf.next_id()), "is missing")
+  }
+
+  for id in present {
+    if not kept.has(id) { @remove_input(id) }
+  }
+}
+
+fn Store.remove_input(self, id: InputId) { @folder.remove(input_file(id)) }
+
+// Returns the bytes of an admitted input, or none if another process has replaced and removed it.
+pub fn Store.read_input(edit self, id: InputId) -> List<u8>? {
+  file = input_file(id)
+  bytes = @read_if_there(file) else {
+    @catch_up()
+    if @shelf.kept().has(id) { fail Problem.damaged(file, "is missing") }
+    return none
+  }
+
+  if fingerprint(bytes) != @shelf.input(id).sha256 {
+    fail Problem.damaged(file, "isn't what was admitted")
+  }
+
+  bytes
+}
