@@ -1,0 +1,33 @@
+// A command that the user supplied, and the way that it's given an input.
+import exec
+import io
+import shlex
+
+pub type CommandLine { pub readonly program: Text, arguments: List<Text> }
+
+// Splits the line by a shell's rules for quotes, though no shell runs it.
+pub CommandLine is Shown, FromText {
+  fn text(self) -> Text { ([copy @program] + @arguments).map(word => shlex.quote(word)).join(" ") }
+
+  fn read(text: Str) -> CommandLine? {
+    words = try shlex.split(text)
+    CommandLine { program: try words.first(), arguments: copy words[1..] }
+  }
+}
+
+pub data CannotRun { program: Text, cause: exec.FailureCause }
+
+pub CannotRun is Shown {
+  fn text(self) -> LogLine { "can't run {@program}: {@cause}" }
+}
+
+// Saves the input as `file`, and returns a command that has that path in place of each {} and reads
+// it as standard input. The file is written afresh each time, in case the last run changed it.
+pub fn CommandLine.prepare(self, file: Path, input: [u8]) -> (Command, exec.Start) {
+  io.save(file, input, durable: false)
+  path = exec.path_argument(file)
+  command = exec.any_program(@program, @arguments.map(word => word.replace("\{}", path)))
+
+  // In a tree, all that the command starts ends with it, even if this process is killed.
+  (command, exec.Start { input: :file(file, :read), group: :tree(0s) })
+}

@@ -1,0 +1,80 @@
+// Runs the supplied command on one input, and reads the checkpoints that it lists.
+import exec
+import ./command { CannotRun, CommandLine }
+
+// `scratch_file` holds the input of the current run.
+pub data Simulator { command: CommandLine, timeout: Duration, scratch_file: Path }
+
+// Each name in `reached` is there once. `errors` is the end of the command's standard error.
+pub type Outcome = reached(List<Text>) | failed(Failure, errors: Text)
+
+// After any of these, the list may be incomplete, and its last name may be cut short.
+pub type Failure = exited(Int) | killed(Int) | timed_out | left_running | not_utf8
+
+// Returns a name that's fit for a file.
+pub fn Failure.label(self) -> Text {
+  match self {
+    :exited(code) => "exit-{code}"
+    :killed(signal) => "signal-{signal}"
+    :timed_out => "timeout"
+    :left_running => "left-a-process-running"
+    :not_utf8 => "output-not-utf8"
+  }
+}
+
+// Fails if the command can't be started, or if this task is canceled.
+pub fn Simulator.run(self, input: [u8]) -> Outcome {
+  (line, start) = @command.prepare(@scratch_file, input)
+  var listing = Listing {}
+  result = exec.run_streaming(
+    line,
+    start,
+    @timeout,
+    on_output: chunk => listing.add(chunk),
+  ) catch e {
+    return match e.reason {
+      :timed_out => failed(:timed_out, e.result)
+      :output_incomplete => failed(:left_running, e.result)
+      :exited(code) => failed(:exited(code), e.result)
+      :killed(signal) => failed(:killed(signal), e.result)
+      :file(_) | :not_utf8 | :not_runnable | :needs_terminal | :canceled => {
+        fail CannotRun { program: @command.program, cause: e.reason }
+      }
+    }
+  }
+
+  if result.status is :killed(signal) { return failed(:killed(signal), result) }
+  if result.code() != 0 { return failed(:exited(result.code()), result) }
+  :reached(listing.finish() else return failed(:not_utf8, result))
+}
+
+fn failed(failure: Failure, result: exec.RunResult) -> Outcome {
+  :failed(failure, errors: result.error.utf8_lossy())
+}
+
+// Collects names as they arrive, so that a long trace of a few checkpoints takes little memory.
+type Listing { names: Set<Text> = Set(), partial_line: List<u8> = [], is_utf8: Bool = true }
+
+fn Listing.add(edit self, chunk: [u8]) {
+  (whole_lines, some(rest)) = chunk.cut_last('\n') else return @partial_line.extend(chunk)
+  @partial_line.extend(whole_lines)
+  @end_line()
+  @partial_line.extend(rest)
+}
+
+fn Listing.end_line(edit self) {
+  if @partial_line.utf8() is some(text) {
+    for line in text.split('\n') {
+      if not line.is_blank() { @names.add(line.trim()) }
+    }
+  } else {
+    @is_utf8 = false
+  }
+
+  @partial_line.clear()
+}
+
+fn Listing.finish(edit self) -> List<Text>? {
+  @end_line()
+  if @is_utf8 { @names.keys() } else { none }
+}

@@ -1,0 +1,54 @@
+import exec { FakeExec, FakeStreams, Script, Scripts }
+import io
+import system { FakeDisk }
+import unix { FakeProcess }
+
+with Fs, Disk, FileInfo, FileControl = FakeDisk.new(), Process = FakeProcess.new()
+with Exec, Scripts = FakeExec.new(), Net = FakeStreams.new()
+
+fn run_script(script: Script, line: Str = "sim") -> Outcome {
+  Exec.register("sim", script)
+  command = CommandLine.read(line) else panic("the line is valid")
+  Simulator { command, timeout: 5s, scratch_file: "input" }.run("abc")
+}
+
+test "names are trimmed, and blank lines and repeats are dropped" {
+  script = Script { steps: [:stdout("a\r\n\n  b c \na"), :sleep(1s), :stdout("\nlast")] }
+  expect run_script(script) == :reached(["a", "b c", "last"])
+}
+
+test "the input's path takes the place of each pair of braces" {
+  expect run_script(Script {}, `sim 'a b' {} --in={}`) == :reached([])
+  expect Exec.calls == [["sim", "a b", "input", "--in=input"]]
+  expect io.read_text("input") == "abc"
+}
+
+test "nothing that a failed run listed counts" {
+  script = Script { code: 3, steps: [:stdout("a\n"), :stderr("oops")] }
+  expect run_script(script) == :failed(:exited(3), errors: "oops")
+}
+
+test "a run that hangs is stopped" {
+  expect run_script(Script { steps: [:stdout("a\n"), :sleep(1h)] }) is :failed(:timed_out, _)
+}
+
+test "a command that can't start isn't the input's fault" {
+  expect run_script(Script { runnable: false }) fails CannotRun { cause: :not_runnable, .. }
+}
+
+expect CommandLine.read("") is none and CommandLine.read("sim 'open") is none
+
+test "it doesn't matter where the output is cut into chunks" {
+  output = "é\n\nbb\né\nc".bytes
+  first = each(0..=output.size)
+  second = each(first..=output.size)
+  var listing = Listing {}
+  for chunk in [output[..first], output[first..second], output[second..]] { listing.add(chunk) }
+  expect listing.finish() == ["é", "bb", "c"]
+}
+
+test "output that isn't text is refused" {
+  var listing = Listing {}
+  listing.add(['a', '\n', 0xff, '\n', 'b'])
+  expect listing.finish() is none
+}
