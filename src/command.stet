@@ -7,7 +7,9 @@ pub type CommandLine { pub readonly program: Text, arguments: List<Text> }
 
 // Splits the line by a shell's rules for quotes, though no shell runs it.
 pub CommandLine is Shown, FromText {
-  fn text(self) -> Text { ([copy @program] + @arguments).map(word => shlex.quote(word)).join(" ") }
+  fn text(self) -> Text {
+    ([copy @program] + @arguments).map(word => shlex.quote(word)).join(" ")
+  }
 
   fn read(text: Str) -> CommandLine? {
     words = try shlex.split(text)

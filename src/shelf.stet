@@ -1,7 +1,7 @@
 // The rules of the shelf: which inputs it admits, which it keeps, and who gets the credit.
 
 // Inputs are numbered from 1, in the order that they were admitted.
-pub type InputId = Size where it >= 1
+pub type InputId = Int where it >= 1
 
 // An input that was admitted. The shelf remembers it even after it has been replaced.
 pub data Input { size: Size, parent: InputId?, tester: Text, sha256: Text }
@@ -16,6 +16,15 @@ pub data Checkpoint {
 }
 
 pub type Refusal = unknown_parent | nothing_gained
+
+pub Refusal is Shown {
+  fn text(self) -> LogLine {
+    match self {
+      :unknown_parent => "the parent isn't an input of this shelf"
+      :nothing_gained => "the input reaches nothing new, and nothing with fewer bytes"
+    }
+  }
+}
 
 pub type Shelf {
   pub readonly inputs: List<Input> = [],

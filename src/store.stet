@@ -168,9 +168,12 @@ fn Store.remove_unkept(self) {
   for id in present {
     if not kept.has(id) { @remove_input(id) }
   }
+
+  // This also covers the removals of a process that was stopped before it got here.
+  @folder.sync("inputs")
 }
 
-fn Store.remove_input(self, id: InputId) { @folder.remove(input_file(id)) }
+fn Store.remove_input(self, id: InputId) { @folder.remove(input_file(id), durable: false) }
 
 // Returns the bytes of an admitted input, or none if another process has replaced and removed it.
 pub fn Store.read_input(edit self, id: InputId) -> List<u8>? {

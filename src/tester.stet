@@ -1,0 +1,42 @@
+// One tester: it runs inputs through the simulator, and offers the useful ones to the shelf.
+import ./shelf { InputId }
+import ./simulator { Failure, Simulator }
+import ./store { Offer, Store }
+
+pub type Tester { name: Text, store: Store, simulator: Simulator }
+
+pub type Verdict = admitted(InputId) | nothing_gained | not_repeated | failed(Failure, errors: Text)
+
+pub fn Verdict.describe(self) -> Text {
+  match self {
+    :admitted(id) => "admitted as {id}"
+    :nothing_gained => "nothing gained"
+    :not_repeated => "nothing gained, since a second run didn't reach the same checkpoints"
+    :failed(failure, _) => "the command failed ({failure.label()})"
+  }
+}
+
+pub fn Tester.new(name: Str, take store: Store, take simulator: Simulator) -> Tester {
+  Tester { name, store, simulator }
+}
+
+pub fn Tester.try_input(edit self, bytes: [u8], parent: InputId?) -> Verdict {
+  reached = match @simulator.run(bytes) {
+    :reached(names) => names
+    :failed(failure, errors) => return :failed(failure, errors)
+  }
+
+  // The shelf only improves, so an input that gains nothing over our old view of it needs no lock.
+  if @store.shelf.gains(bytes.size, reached).is_empty() { return :nothing_gained }
+
+  // An input that reached a checkpoint by luck mustn't replace one that reaches it every time.
+  again = match @simulator.run(bytes) {
+    :reached(names) => Set.of(names)
+    :failed(failure, errors) => return :failed(failure, errors)
+  }
+
+  repeated = reached.filter(name => again.has(name))
+  if @store.shelf.gains(bytes.size, repeated).is_empty() { return :not_repeated }
+  id = @store.offer(Offer { bytes, reached: repeated, parent, tester: @name })
+  :admitted(id else return :nothing_gained)
+}
