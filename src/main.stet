@@ -5,7 +5,9 @@ import printf
 import sockets
 import tasks
 import unix
+import ./audit
 import ./command { CommandLine }
+import ./reports
 import ./shelf { InputId, Refusal }
 import ./simulator { Simulator }
 import ./store
@@ -17,8 +19,10 @@ data Options { shelf: cli.File, action: Action }
 Options is cli.Cli { shelf as "SHELF", action as "COMMAND" }
 
 type Action =
-  | init                               // make an empty shelf
+  | init  // make an empty shelf
   | offer(files: Files, OfferOptions)  // run these inputs, and keep the useful ones
+  | history(id: InputId?)  // list the inputs that were admitted, or the ones that led to ID
+  | check(CheckOptions)  // check that the collection is intact
 
 type Files = List<cli.File> where it.size > 0
 type Timeout = Duration where it > 0s, "has to be more than 0s"
@@ -36,6 +40,13 @@ OfferOptions is cli.Cli {
   name as "--name NAME"
   timeout as "--timeout DURATION"
 }
+
+data CheckOptions {
+  run: CommandLine?,       // also check that each input still reaches the checkpoints that it holds
+  timeout: Timeout = 10s,  // the time limit for each run
+}
+
+CheckOptions is cli.Cli { run as "--run COMMAND", timeout as "--timeout DURATION" }
 
 fn default_name() -> Text {
   pid = Process.pid()
@@ -62,17 +73,45 @@ fn offer(shelf: Path, scratch_file: Path, files: [cli.File], options: OfferOptio
   exit_code
 }
 
+fn history(shelf: Path, last: InputId?) -> u8 {
+  opened = store.open_to_read(shelf)
+  if last is some(id) and not opened.shelf.has_input(id) {
+    return io.report(1, "shelf: there's no input {id}")
+  }
+
+  ids = if last is some(id) {
+    reports.lineage(opened.shelf, id)
+  } else {
+    reports.all_ids(opened.shelf)
+  }
+
+  io.write_stdout(reports.history(opened.shelf, ids))
+  0
+}
+
+fn check(shelf: Path, scratch_file: Path, options: CheckOptions) -> u8 {
+  var opened = store.open_to_read(shelf)
+  simulator =
+    options.run.map(command => Simulator { command, timeout: options.timeout, scratch_file })
+  if not audit.check(edit opened, simulator) { return 1 }
+  Console.print("ok: {reports.summary(opened.shelf)}")
+  0
+}
+
 fn with_scratch_file<E>(work: fn(Path) -> u8 fails E) -> u8 {
   io.with_temp_folder(folder => work("{folder}/input"))
 }
 
 fn run(shelf: Path, action: Action) -> u8 {
   match action {
-    :init => store.create(shelf)
-    :offer(files, options) => return with_scratch_file(file => offer(shelf, file, files, options))
+    :init => {
+      store.create(shelf)
+      0
+    }
+    :offer(files, options) => with_scratch_file(file => offer(shelf, file, files, options))
+    :history(id) => history(shelf, id)
+    :check(options) => with_scratch_file(file => check(shelf, file, options))
   }
-
-  0
 }
 
 fn main() -> u8 {

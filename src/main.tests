@@ -73,6 +73,40 @@ test "a checkpoint that's reached by luck doesn't push out the input that holds 
   })
 }
 
+test "the history goes back through inputs that have been replaced" {
+  with_shelf(["ab--", "z", "abc", "a"], () => {
+    _ = run_command("s offer {sim} ab-- z")
+    _ = run_command("s offer {sim} --parent 1 abc")
+    _ = run_command("s offer {sim} --name bo --parent 3 a")
+    expect run_command("s history").stdout.lines().size == 5
+    expect run_command("s history 4").stdout.lines() == [
+      "input  parent  bytes  found     holds  tester",
+      "    1       -      4      2  replaced  ann",
+      "    3       1      3      1         2  ann",
+      "    4       3      1      0         1  bo",
+    ]
+  })
+}
+
+test "check finds a simulator that has changed, and a file that has" {
+  with_shelf(["ab"], () => {
+    _ = run_command("s offer {sim} ab")
+    expect run_command("s check --run 'sim \{}'")
+      == CommandResult { stdout: "ok: 2 checkpoints covered by 1 input (2 bytes)\n" }
+
+    Exec.register("newer", Script { steps: [:stdout("a\n")] })
+    expect run_command("s check --run newer")
+      == CommandResult { exit_code: 1, stdout: "input 1: didn't reach b\n" }
+    Exec.register("broken", Script { code: 2 })
+    expect run_command("s check --run broken")
+      == CommandResult { exit_code: 1, stdout: "input 1: the command failed (exit-2)\n" }
+
+    write_file("s/inputs/000001", "aa")
+    result = run_command("s check")
+    expect result.exit_code == 1 and result.stderr.contains("isn't what was admitted")
+  })
+}
+
 table Mistake | arguments: Str                   | exit_code: Int | message: Str {
   no_shelf    | ". offer --run sim a"            | 1              | "isn't a shelf"
   full_folder | ". init"                         | 1              | "has other files"
@@ -81,6 +115,7 @@ table Mistake | arguments: Str                   | exit_code: Int | message: Str
   zero_parent | "s offer --run sim --parent 0 a" | 2              | "--parent"
   no_command  | "s offer --run '' a"             | 2              | "--run"
   no_program  | "s offer --run absent a"         | 1              | "can't run absent"
+  no_input    | "s history 1"                    | 1              | "there's no input 1"
 }
 
 test "each mistake has its message and exit code" {
@@ -97,6 +132,22 @@ test "two replacements at once act as if one came after the other" {
   with_shelf(["ab--", first, second], () => {
     _ = run_command("s offer {sim} ab--")
     check_concurrent("s offer {sim} {first}", "s offer {sim} {second}")
+  })
+}
+
+test "a reader sees the shelf from before a replacement or after it" {
+  reader = each("s history", "s check")
+  with_shelf(["ab--", "abc"], () => {
+    _ = run_command("s offer {sim} ab--")
+    (first, second) = each((reader, "s offer {sim} abc"), ("s offer {sim} abc", reader))
+    check_concurrent(first, second)
+  })
+}
+
+test "whatever fails, a replacement happens completely or not at all" {
+  with_shelf(["ab--", "abc"], () => {
+    _ = run_command("s offer {sim} ab--")
+    check_all_or_nothing("s offer {sim} abc", reads: ["s history", "s check"])
   })
 }
 

@@ -1,0 +1,51 @@
+// Checks that the collection's files really are what the records say, while testers go on.
+import printf
+import ./shelf { InputId }
+import ./simulator { Simulator }
+import ./store { Store }
+
+// Reads each kept input, and fails if it's missing or has been edited. With a simulator, it also
+// runs each one, and prints a line for each that falls short. Returns true if none did.
+pub fn check(edit store: Store, simulator: Simulator?) -> Bool {
+  var is_sound = true, checked = 0
+
+  // An input that's replaced before we get to it has a newer one in its place, which comes up in a
+  // later pass.
+  while checked < store.shelf.inputs.size {
+    holdings = holdings_after(store, checked)
+    checked = store.shelf.inputs.size
+    for id, names in holdings {
+      bytes = store.read_input(id) else continue
+      if simulator is some(given) and not reaches_all(given, id, bytes, names) { is_sound = false }
+    }
+  }
+
+  is_sound
+}
+
+fn holdings_after(store: Store, last_checked: Int) -> Map<InputId, List<Text>> {
+  var holdings = Map<InputId, List<Text>>()
+  for name, checkpoint in store.shelf.checkpoints {
+    if checkpoint.holder > last_checked { holdings.get_or_insert(checkpoint.holder, []).push(name) }
+  }
+
+  holdings
+}
+
+fn reaches_all(simulator: Simulator, id: InputId, bytes: [u8], names: [Text]) -> Bool {
+  match simulator.run(bytes) {
+    :failed(failure, _) => {
+      Console.print("input {id}: the command failed ({failure.label()})")
+      false
+    }
+    :reached(listed) => {
+      reached = Set.of(listed)
+      missed = names.filter(name => not reached.has(name))
+      for name in missed {
+        Console.print("input {id}: didn't reach {printf.replace_control_chars(name)}")
+      }
+
+      missed.is_empty()
+    }
+  }
+}

@@ -1,0 +1,50 @@
+// What the commands print about a shelf.
+import unicode
+import ./shelf { InputId, Shelf }
+
+// Returns an input's ancestors and the input itself, oldest first.
+pub fn lineage(shelf: Shelf, id: InputId) -> List<InputId> {
+  var ids: List<InputId> = [id], oldest = id
+  while shelf.input(oldest).parent is some(parent) {
+    ids.push(parent)
+    oldest = parent
+  }
+
+  ids.reversed()
+}
+
+pub fn all_ids(shelf: Shelf) -> List<InputId> {
+  List.filled_by(shelf.inputs.size, index => InputId(index + 1))
+}
+
+// Has a row for each input, with how many checkpoints it reached first and how many it holds.
+pub fn history(shelf: Shelf, ids: [InputId]) -> Text {
+  var credits = Map<InputId, Int>(), holdings = Map<InputId, Int>()
+  for _, checkpoint in shelf.checkpoints {
+    credits.increment(checkpoint.first)
+    holdings.increment(checkpoint.holder)
+  }
+
+  var rows: List<List<Text>> = [["input", "parent", "bytes", "found", "holds", "tester"]]
+  for id in ids {
+    input = shelf.input(id)
+    rows.push([
+      "{id}",
+      if input.parent is some(parent) { "{parent}" } else { "-" },
+      "{input.size}",
+      "{credits.get(id) else 0}",
+      if holdings.get(id) is some(count) { "{count}" } else { "replaced" },
+      input.tester,
+    ])
+  }
+
+  unicode.format_table(rows, [:right, :right, :right, :right, :right])
+}
+
+pub fn summary(shelf: Shelf) -> Text {
+  kept = shelf.kept()
+  size = kept.keys().sum(id => shelf.input(id).size)
+  checkpoints = shelf.checkpoints.size.with_noun("checkpoint", "checkpoints")
+  inputs = kept.size.with_noun("input", "inputs")
+  "{checkpoints} covered by {inputs} ({size.with_noun("byte", "bytes")})"
+}
