@@ -11,6 +11,7 @@ import ./reports
 import ./shelf { InputId, Refusal }
 import ./simulator { Simulator }
 import ./store
+import ./tallies
 import ./tester { Tester }
 
 // Lets random testers pool the inputs that reach new checkpoints, in a shared folder.
@@ -21,6 +22,7 @@ Options is cli.Cli { shelf as "SHELF", action as "COMMAND" }
 type Action =
   | init  // make an empty shelf
   | offer(files: Files, OfferOptions)  // run these inputs, and keep the useful ones
+  | checkpoints  // list the checkpoints, with the rarest first
   | history(id: InputId?)  // list the inputs that were admitted, or the ones that led to ID
   | check(CheckOptions)  // check that the collection is intact
 
@@ -70,7 +72,14 @@ fn offer(shelf: Path, scratch_file: Path, files: [cli.File], options: OfferOptio
     }
   }
 
+  tester.report_runs()
   exit_code
+}
+
+fn checkpoints(shelf: Path) -> u8 {
+  opened = store.open_to_read(shelf)
+  io.write_stdout(reports.checkpoints(opened.shelf, tallies.load(opened)))
+  0
 }
 
 fn history(shelf: Path, last: InputId?) -> u8 {
@@ -109,6 +118,7 @@ fn run(shelf: Path, action: Action) -> u8 {
       0
     }
     :offer(files, options) => with_scratch_file(file => offer(shelf, file, files, options))
+    :checkpoints => checkpoints(shelf)
     :history(id) => history(shelf, id)
     :check(options) => with_scratch_file(file => check(shelf, file, options))
   }

@@ -88,6 +88,21 @@ test "the history goes back through inputs that have been replaced" {
   })
 }
 
+test "every tester's runs are counted, even those that gain nothing" {
+  with_shelf(["ab--", "aa", "a---"], () => {
+    _ = run_command("s offer {sim} ab-- aa")
+    _ = run_command("s offer {sim} a---")
+    expect run_command("s checkpoints").stdout.lines() == [
+      "runs  claims  first  holder  bytes  checkpoint",
+      "   1       0      1       1      4  b",
+      "   3       0      1       2      2  a",
+    ]
+
+    write_file("s/tallies", "junk")
+    expect run_command("s checkpoints").stderr.contains("tallies can't be read, so delete it")
+  })
+}
+
 test "check finds a simulator that has changed, and a file that has" {
   with_shelf(["ab"], () => {
     _ = run_command("s offer {sim} ab")
@@ -147,7 +162,11 @@ test "a reader sees the shelf from before a replacement or after it" {
 test "whatever fails, a replacement happens completely or not at all" {
   with_shelf(["ab--", "abc"], () => {
     _ = run_command("s offer {sim} ab--")
-    check_all_or_nothing("s offer {sim} abc", reads: ["s history", "s check"])
+
+    // Offering an input again is another run, which the tallies rightly count.
+    check_all_or_nothing("s offer {sim} abc", reads: ["s history", "s check"], ignored_files: [
+      "s/tallies",
+    ])
   })
 }
 

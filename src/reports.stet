@@ -1,6 +1,7 @@
 // What the commands print about a shelf.
 import unicode
 import ./shelf { InputId, Shelf }
+import ./tallies { Tallies }
 
 // Returns an input's ancestors and the input itself, oldest first.
 pub fn lineage(shelf: Shelf, id: InputId) -> List<InputId> {
@@ -41,10 +42,29 @@ pub fn history(shelf: Shelf, ids: [InputId]) -> Text {
   unicode.format_table(rows, [:right, :right, :right, :right, :right])
 }
 
+// Has a row for each checkpoint, with the rarest first.
+pub fn checkpoints(shelf: Shelf, tallies: Tallies) -> Text {
+  var rows: List<List<Text>> = [["runs", "claims", "first", "holder", "bytes", "checkpoint"]]
+  for entry in shelf.checkpoints.entry_list().sorted_by(entry => tallies.of(entry.value).runs) {
+    checkpoint = entry.value
+    tally = tallies.of(checkpoint)
+    rows.push([
+      "{tally.runs}",
+      "{tally.claims}",
+      "{checkpoint.first}",
+      "{checkpoint.holder}",
+      "{shelf.input(checkpoint.holder).size}",
+      entry.key,
+    ])
+  }
+
+  unicode.format_table(rows, [:right, :right, :right, :right, :right])
+}
+
 pub fn summary(shelf: Shelf) -> Text {
   kept = shelf.kept()
   size = kept.keys().sum(id => shelf.input(id).size)
-  checkpoints = shelf.checkpoints.size.with_noun("checkpoint", "checkpoints")
+  covered = shelf.checkpoints.size.with_noun("checkpoint", "checkpoints")
   inputs = kept.size.with_noun("input", "inputs")
-  "{checkpoints} covered by {inputs} ({size.with_noun("byte", "bytes")})"
+  "{covered} covered by {inputs} ({size.with_noun("byte", "bytes")})"
 }

@@ -2,8 +2,15 @@
 import ./shelf { InputId }
 import ./simulator { Failure, Simulator }
 import ./store { Offer, Store }
+import ./tallies
 
-pub type Tester { name: Text, store: Store, simulator: Simulator }
+// `unreported` counts the runs that have reached each checkpoint since the last `report_runs`.
+pub type Tester {
+  name: Text,
+  store: Store,
+  simulator: Simulator,
+  unreported: Map<Text, Size> = Map(),
+}
 
 pub type Verdict = admitted(InputId) | nothing_gained | not_repeated | failed(Failure, errors: Text)
 
@@ -26,6 +33,8 @@ pub fn Tester.try_input(edit self, bytes: [u8], parent: InputId?) -> Verdict {
     :failed(failure, errors) => return :failed(failure, errors)
   }
 
+  for name in reached { @unreported.get_or_insert(name, 0) += 1 }
+
   // The shelf only improves, so an input that gains nothing over our old view of it needs no lock.
   if @store.shelf.gains(bytes.size, reached).is_empty() { return :nothing_gained }
 
@@ -39,4 +48,14 @@ pub fn Tester.try_input(edit self, bytes: [u8], parent: InputId?) -> Verdict {
   if @store.shelf.gains(bytes.size, repeated).is_empty() { return :not_repeated }
   id = @store.offer(Offer { bytes, reached: repeated, parent, tester: @name })
   :admitted(id else return :nothing_gained)
+}
+
+// Adds this tester's latest runs to the counts that all the testers share.
+pub fn Tester.report_runs(edit self) {
+  if @unreported.is_empty() { return }
+  _lock = @store.lock()
+  var shared_counts = tallies.load(@store)
+  shared_counts.add_runs(@store.shelf, @unreported)
+  tallies.save(@store, shared_counts)
+  @unreported.clear()
 }
