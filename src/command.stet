@@ -33,3 +33,18 @@ pub fn CommandLine.prepare(self, file: Path, input: [u8]) -> (Command, exec.Star
   // In a tree, all that the command starts ends with it, even if this process is killed.
   (command, exec.Start { input: :file(file, :read), group: :tree(0s) })
 }
+
+// Runs the command with this program's output, and returns its exit code as a shell would.
+pub fn CommandLine.run_to_end(self, file: Path, input: [u8], take env: List<exec.Variable>) -> u8 {
+  (command, start) = @prepare(file, input)
+  result = exec.run(command, exec.Start {
+    ..start,
+    output: :inherit,
+    error: :inherit,
+    env,
+  }) catch e {
+    fail CannotRun { program: @program, cause: e.reason }
+  }
+
+  u8(result.code())
+}

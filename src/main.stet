@@ -1,11 +1,13 @@
 // The command line.
 import cli
+import exec
 import io
 import printf
 import sockets
 import tasks
 import unix
 import ./audit
+import ./claims
 import ./command { CommandLine }
 import ./reports
 import ./shelf { InputId, Refusal }
@@ -22,9 +24,13 @@ Options is cli.Cli { shelf as "SHELF", action as "COMMAND" }
 type Action =
   | init  // make an empty shelf
   | offer(files: Files, OfferOptions)  // run these inputs, and keep the useful ones
+  | lend(ClaimOptions)  // claim an input while a tester of your own varies it
+  | status  // show the totals, and who is exploring what
   | checkpoints  // list the checkpoints, with the rarest first
   | history(id: InputId?)  // list the inputs that were admitted, or the ones that led to ID
   | check(CheckOptions)  // check that the collection is intact
+
+Action is cli.Cli { lend as "claim" }
 
 type Files = List<cli.File> where it.size > 0
 type Timeout = Duration where it > 0s, "has to be more than 0s"
@@ -42,6 +48,14 @@ OfferOptions is cli.Cli {
   name as "--name NAME"
   timeout as "--timeout DURATION"
 }
+
+data ClaimOptions {
+  // gets the input, with its id in SHELF_PARENT and its goal in SHELF_CHECKPOINT
+  tester: CommandLine,
+  name: Text?,  // the tester's name in the status (default: HOST:PID)
+}
+
+ClaimOptions is cli.Cli { tester as "--tester COMMAND", name as "--name NAME" }
 
 data CheckOptions {
   run: CommandLine?,       // also check that each input still reaches the checkpoints that it holds
@@ -74,6 +88,25 @@ fn offer(shelf: Path, scratch_file: Path, files: [cli.File], options: OfferOptio
 
   tester.report_runs()
   exit_code
+}
+
+// Holds a claim for as long as the user's own tester runs, and returns that tester's exit code.
+fn lend(shelf: Path, scratch_file: Path, options: ClaimOptions) -> u8 {
+  var opened = store.open_to_edit(shelf)
+  held = claims.acquire(edit opened, options.name else default_name())
+    else return io.report(1, "shelf: there's nothing to claim, so offer an input first")
+
+  options.tester.run_to_end(scratch_file, held.bytes, [
+    exec.Variable { name: "SHELF_PARENT", value: "{held.input}" },
+    exec.Variable { name: "SHELF_CHECKPOINT", value: held.checkpoint },
+  ])
+}
+
+fn status(shelf: Path) -> u8 {
+  var opened = store.open_to_read(shelf)
+  current = claims.current(edit opened)
+  io.write_stdout(reports.status(opened.shelf, current))
+  0
 }
 
 fn checkpoints(shelf: Path) -> u8 {
@@ -118,6 +151,8 @@ fn run(shelf: Path, action: Action) -> u8 {
       0
     }
     :offer(files, options) => with_scratch_file(file => offer(shelf, file, files, options))
+    :lend(options) => with_scratch_file(file => lend(shelf, file, options))
+    :status => status(shelf)
     :checkpoints => checkpoints(shelf)
     :history(id) => history(shelf, id)
     :check(options) => with_scratch_file(file => check(shelf, file, options))

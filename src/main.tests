@@ -3,8 +3,8 @@ import exec { Script }
 import io
 import tasks
 import server/scenarios {
-  CommandResult, check_all_or_nothing, check_concurrent, power_loss, read_file, run_command,
-  write_file,
+  CommandResult, HostProcess, start_command, check_all_or_nothing, check_concurrent, power_loss,
+  read_file, run_command, write_file,
 }
 
 with scenarios
@@ -122,6 +122,61 @@ test "check finds a simulator that has changed, and a file that has" {
   })
 }
 
+// Starts a tester that holds its claim for an hour.
+fn start_claim(name: Str) -> HostProcess {
+  Exec.register("slow", Script { steps: [:sleep(1h)] })
+  start_command("s claim --name {name} --tester slow")
+}
+
+fn explored() -> List<Text> {
+  _ = tasks.sleep(1m)
+  rows = run_command("s status").stdout.lines()
+  rows[min(4, rows.size)..].map(row => row.words().list().join(" ")).sorted()
+}
+
+test "claims go to the rarest free checkpoint, and end with their testers" {
+  with_shelf(["a", "b", "aa"], () => {
+    _ = run_command("s offer {sim} a b aa aa")
+    ann = start_claim("ann")
+    expect explored() == ["ann 2 b"]
+    bo = start_claim("bo")
+    expect explored() == ["ann 2 b", "bo 1 a"]
+
+    bo.signal(:kill)
+    expect explored() == ["ann 2 b"]
+    cy = start_claim("cy")
+    expect explored() == ["ann 2 b", "cy 1 a"]
+
+    ann.signal(:term)
+    expect cy.wait_for_exit(2h) == 0
+    expect run_command("s status").stdout
+      == "2 checkpoints covered by 2 inputs (2 bytes)\n2 admitted, 0 replaced\nnobody is exploring\n"
+  })
+}
+
+test "a claim on a checkpoint outlasts the replacement of its input" {
+  with_shelf(["a--", "b", "a"], () => {
+    _ = run_command("s offer {sim} a-- b")
+    _ = start_claim("ann")
+    expect explored() == ["ann 1 a"]
+    _ = run_command("s offer {sim} a")
+    _ = run_command("s claim --tester 'sim \{}'")
+    expect run_command("s claim --tester 'sim \{}'") == CommandResult { stdout: "b\n" }
+  })
+}
+
+test "testers that claim at the same moment get different inputs" {
+  with_shelf(["a", "b", "c"], () => {
+    _ = run_command("s offer {sim} a b c")
+    simulate(only: [], () => {
+      for _ in 0..3 { _ = start_claim("ann") }
+      _ = tasks.sleep(5m)
+    })
+
+    expect explored() == ["ann 1 a", "ann 2 b", "ann 3 c"]
+  })
+}
+
 table Mistake | arguments: Str                   | exit_code: Int | message: Str {
   no_shelf    | ". offer --run sim a"            | 1              | "isn't a shelf"
   full_folder | ". init"                         | 1              | "has other files"
@@ -130,6 +185,7 @@ table Mistake | arguments: Str                   | exit_code: Int | message: Str
   zero_parent | "s offer --run sim --parent 0 a" | 2              | "--parent"
   no_command  | "s offer --run '' a"             | 2              | "--run"
   no_program  | "s offer --run absent a"         | 1              | "can't run absent"
+  empty_shelf | "s claim --tester sim"           | 1              | "nothing to claim"
   no_input    | "s history 1"                    | 1              | "there's no input 1"
 }
 

@@ -1,5 +1,6 @@
 // What the commands print about a shelf.
 import unicode
+import ./claims { Claim }
 import ./shelf { InputId, Shelf }
 import ./tallies { Tallies }
 
@@ -67,4 +68,14 @@ pub fn summary(shelf: Shelf) -> Text {
   covered = shelf.checkpoints.size.with_noun("checkpoint", "checkpoints")
   inputs = kept.size.with_noun("input", "inputs")
   "{covered} covered by {inputs} ({size.with_noun("byte", "bytes")})"
+}
+
+pub fn status(shelf: Shelf, current: [Claim]) -> Text {
+  replaced = shelf.inputs.size - shelf.kept().size
+  totals = "{summary(shelf)}\n{shelf.inputs.size} admitted, {replaced} replaced\n"
+  if current.is_empty() { return "{totals}nobody is exploring\n" }
+
+  var rows: List<List<Text>> = [["tester", "input", "exploring"]]
+  for held in current { rows.push([held.tester, "{held.input}", held.checkpoint]) }
+  "{totals}\n{unicode.format_table(rows, [:left, :right])}"
 }

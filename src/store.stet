@@ -13,7 +13,7 @@ import sha256
 import ./shelf { Input, InputId, Refusal, Shelf }
 
 const lock_name = "shelf.lock"
-const subfolders: List<Text> = ["records", "inputs"]
+const subfolders: List<Text> = ["records", "inputs", "claims"]
 
 // `gained` lists the checkpoints that the input added or reached with fewer bytes.
 data Record { input: Input, gained: List<Text> }
@@ -118,6 +118,14 @@ pub fn Store.lock(edit self) -> io.File {
 
   // A writer may have been killed before its record was durable, and we're about to rely on it.
   @folder.sync("records")
+  lock
+}
+
+// Like `lock`, but lets other readers in, and works for a user who can't write to the shelf.
+pub fn Store.lock_to_read(edit self) -> io.File {
+  lock = @folder.open(lock_name)
+  lock.lock(shared: true)
+  @catch_up()
   lock
 }
 

@@ -42,3 +42,18 @@ expect_text err "can't run"
 
 expect_exit 0 "$PROGRAM" --help
 expect_text out usage
+
+# A tester of the user's own gets the input, its id and its goal, and its exit code is passed on.
+cat > tester <<'END'
+echo "$SHELF_PARENT $SHELF_CHECKPOINT"
+{ cat; printf '\nc\n'; } > variation
+"$PROGRAM" s offer --run cat --parent "$SHELF_PARENT" variation
+"$PROGRAM" s status
+exit 7
+END
+expect_exit 7 "$PROGRAM" s claim --name ann --tester 'sh tester'
+expect_text out '2 a'
+expect_text out 'admitted as 3'
+expect_text out 'ann         2  a'
+expect_exit 0 "$PROGRAM" s status
+expect_text out 'nobody is exploring'

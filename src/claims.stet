@@ -1,0 +1,75 @@
+// Who is exploring what. A claim is a numbered file in the shelf's claims/ that its tester keeps
+// locked. The kernel drops the lock however the tester ends, so no claim needs a timeout.
+import io
+import json { Json }
+import ./choice
+import ./shelf { InputId }
+import ./store { Problem, Store }
+import ./tallies { Tally }
+
+pub data Claim { tester: Text, checkpoint: Text, input: InputId }
+Claim is Json
+
+// The claim lasts until this is dropped. `bytes` stay good even if the input is replaced.
+pub type Held {
+  pub readonly checkpoint: Text,
+  pub readonly input: InputId,
+  pub readonly bytes: List<u8>,
+  locked_file: io.File,
+}
+
+// The files in claims/, by whether a tester still holds them.
+data Survey { live: Map<Text, Claim> = Map(), stale: List<Text> = [] }
+
+// Claims an input to vary. Returns none if the shelf is empty.
+pub fn acquire(edit store: Store, tester: Str) -> Held? {
+  _lock = store.lock()
+  Survey { live, stale } = survey(store)
+  for file in stale { store.folder.remove(file, durable: false) }
+
+  var counts = tallies.load(store)
+  claimed = live.values().map(other => other.checkpoint)
+  name = try choice.choose(store.shelf, counts, claimed)
+  checkpoint = store.shelf.checkpoints[name]
+  input = checkpoint.holder
+  bytes = store.read_input(input) else panic("nobody replaces an input while we hold the lock")
+  counts.add(checkpoint, Tally { claims: 1 })
+  tallies.save(store, counts)
+
+  var number = 1
+  while live.has("claims/{number}") { number += 1 }
+  locked_file = store.folder.create_new("claims/{number}", replacing: none)
+  locked_file.add(json.encode(Claim { tester, checkpoint: name, input }))
+  locked_file.lock()
+  Held { checkpoint: name, input, bytes, locked_file }
+}
+
+pub fn current(edit store: Store) -> List<Claim> {
+  _lock = store.lock_to_read()
+  survey(store).live.values()
+}
+
+// The caller holds the store's lock, so no claim is being made.
+fn survey(store: Store) -> Survey {
+  var found = Survey {}
+  for name in store.folder.list_names("claims") {
+    if name.parse_digits(10) is none { continue }
+    file = "claims/{name}"
+    opened = store.folder.open(file)
+    if is_locked(opened) {
+      found.live[file] = json.decode<Claim>(opened.read_all()) catch json.Error(_) {
+        fail Problem.damaged(file, "can't be read as a claim")
+      }
+    } else {
+      found.stale.push(file)
+    }
+  }
+
+  found
+}
+
+// The trial lock is shared, so that two readers don't take each other for a tester.
+fn is_locked(file: io.File) -> Bool {
+  file.lock(wait: 0s, shared: true) catch io.Error { reason: :busy, .. } { return true }
+  false
+}
