@@ -9,6 +9,7 @@ import unix
 import ./audit
 import ./claims
 import ./command { CommandLine }
+import ./explorer { Explorer, Plan }
 import ./reports
 import ./shelf { InputId, Refusal }
 import ./simulator { Simulator }
@@ -24,6 +25,7 @@ Options is cli.Cli { shelf as "SHELF", action as "COMMAND" }
 type Action =
   | init  // make an empty shelf
   | offer(files: Files, OfferOptions)  // run these inputs, and keep the useful ones
+  | explore(ExploreOptions)  // keep claiming inputs, and offering random variations of them
   | lend(ClaimOptions)  // claim an input while a tester of your own varies it
   | status  // show the totals, and who is exploring what
   | checkpoints  // list the checkpoints, with the rarest first
@@ -33,18 +35,36 @@ type Action =
 Action is cli.Cli { lend as "claim" }
 
 type Files = List<cli.File> where it.size > 0
-type Timeout = Duration where it > 0s, "has to be more than 0s"
+type Count = Int where it >= 1
+type TimeLimit = Duration where it > 0s, "has to be more than 0s"
 
 data OfferOptions {
-  run: CommandLine,        // lists the checkpoints that an input reaches, one on each line
-  parent: InputId?,        // the input that these were made from
-  name: Text?,             // the tester's name in the record (default: HOST:PID)
-  timeout: Timeout = 10s,  // the time limit for each run
+  run: CommandLine,          // lists the checkpoints that an input reaches, one on each line
+  parent: InputId?,          // the input that these were made from
+  name: Text?,               // the tester's name in the record (default: HOST:PID)
+  timeout: TimeLimit = 10s,  // the time limit for each run
 }
 
 OfferOptions is cli.Cli {
   run as "--run COMMAND"
   parent as "--parent ID"
+  name as "--name NAME"
+  timeout as "--timeout DURATION"
+}
+
+data ExploreOptions {
+  run: CommandLine,          // lists the checkpoints that an input reaches, one on each line
+  runs: Count?,              // stop after this many variations
+  time: TimeLimit?,          // stop after this long
+  turn: Count = 100,         // how many variations to try for each claim
+  seed: Int?,                // the seed for the variations (default: a random one)
+  name: Text?,               // the tester's name in the record (default: HOST:PID)
+  timeout: TimeLimit = 10s,  // the time limit for each run
+}
+
+ExploreOptions is cli.Cli {
+  run as "--run COMMAND"
+  time as "--for DURATION"
   name as "--name NAME"
   timeout as "--timeout DURATION"
 }
@@ -58,8 +78,8 @@ data ClaimOptions {
 ClaimOptions is cli.Cli { tester as "--tester COMMAND", name as "--name NAME" }
 
 data CheckOptions {
-  run: CommandLine?,       // also check that each input still reaches the checkpoints that it holds
-  timeout: Timeout = 10s,  // the time limit for each run
+  run: CommandLine?,  // also check that each input still reaches the checkpoints that it holds
+  timeout: TimeLimit = 10s,  // the time limit for each run
 }
 
 CheckOptions is cli.Cli { run as "--run COMMAND", timeout as "--timeout DURATION" }
@@ -88,6 +108,24 @@ fn offer(shelf: Path, scratch_file: Path, files: [cli.File], options: OfferOptio
 
   tester.report_runs()
   exit_code
+}
+
+fn explore(shelf: Path, scratch_file: Path, options: ExploreOptions) -> u8 {
+  simulator = Simulator { command: options.run, timeout: options.timeout, scratch_file }
+  tester = Tester.new(options.name else default_name(), store.open_to_edit(shelf), simulator)
+  seed = options.seed else Random.below(1 << 53)
+  plan = Plan { max_runs: options.runs, max_time: options.time, runs_per_turn: options.turn, seed }
+  var explorer = Explorer.new(tester, plan)
+  explorer.run()
+
+  runs = explorer.runs.with_noun("run", "runs")
+  Console.print("{runs} with seed {seed}: {explorer.admitted} admitted, {explorer.failed} failed")
+  Console.print(reports.summary(explorer.tester.store.shelf))
+  if explorer.runs > 0 and explorer.failed == explorer.runs {
+    io.report(1, "shelf: every run failed")
+  } else {
+    0
+  }
 }
 
 // Holds a claim for as long as the user's own tester runs, and returns that tester's exit code.
@@ -151,6 +189,7 @@ fn run(shelf: Path, action: Action) -> u8 {
       0
     }
     :offer(files, options) => with_scratch_file(file => offer(shelf, file, files, options))
+    :explore(options) => with_scratch_file(file => explore(shelf, file, options))
     :lend(options) => with_scratch_file(file => lend(shelf, file, options))
     :status => status(shelf)
     :checkpoints => checkpoints(shelf)

@@ -4,7 +4,7 @@ import io
 import tasks
 import server/scenarios {
   CommandResult, HostProcess, start_command, check_all_or_nothing, check_concurrent, power_loss,
-  read_file, run_command, write_file,
+  read_file, read_file_bytes, run_command, write_file,
 }
 
 with scenarios
@@ -176,6 +176,67 @@ test "testers that claim at the same moment get different inputs" {
     expect explored() == ["ann 1 a", "ann 2 b", "ann 3 c"]
   })
 }
+
+test "exploring finds new checkpoints, shrinks a bulky input and records the parents" {
+  bulky = "----------a----------"
+  with_shelf([], () => {
+    write_file("bulky", bulky)
+    _ = run_command("s offer {sim} bulky")
+    result = run_command("s explore {sim} --runs 150 --turn 30 --seed 1")
+    expect result.exit_code == 0 and result.stdout.contains("150 runs with seed 1")
+    expect result.stdout.starts_with("from 1: admitted as 2")
+    expect collection().any(input => input.has('a') and input.size <= 5)
+    expect not collection().has(bulky) and collection().size > 1
+    expect run_command("s check --run 'sim \{}'").exit_code == 0
+
+    rows = run_command("s history").stdout.lines()
+    expect rows[2..].all(row => row.words().get(1)?.to_int() is not none)
+  })
+}
+
+test "exploring can start from an empty shelf" {
+  with_shelf([], () => {
+    Exec.register("constant", Script { steps: [:stdout("start\n")] })
+    result = run_command("s explore --run constant --runs 50 --seed 1")
+    expect result.stdout.starts_with("from nothing: admitted as 1")
+    expect collection() == [""]
+  })
+}
+
+test "one example of each kind of failure is kept, outside the collection" {
+  with_shelf([], () => {
+    Exec.register("broken", Script { code: 4, steps: [:stdout("a\n"), :stderr("no license\n")] })
+    expect run_command("s explore --run broken --runs 3 --seed 1") == CommandResult {
+      exit_code: 1,
+      stdout: "from nothing: the command failed (exit-4). The shelf's failures/exit-4 is an example\n"
+        + "3 runs with seed 1: 0 admitted, 3 failed\n0 checkpoints covered by 0 inputs (0 bytes)\n",
+      stderr: "no license\nshelf: every run failed\n",
+    }
+
+    example = read_file_bytes("s/failures/exit-4")
+    _ = run_command("s explore --run broken --runs 3 --seed 2")
+    expect example is not none and read_file_bytes("s/failures/exit-4") == example
+  })
+}
+
+test "a time limit or a signal stops the exploring, and its runs are still counted" {
+  is_signaled = each(false, true)
+  with_shelf(["a"], () => {
+    _ = run_command("s offer {sim} a")
+    Exec.register("slow", Script { steps: [:stdout("a\n"), :sleep(1m)] })
+    limit = if is_signaled { "" } else { "--for 270s" }
+    process = start_command("s explore --run slow --timeout 1h {limit}")
+    _ = tasks.sleep(330s)
+    if is_signaled { process.signal(:int) }
+    expect process.wait_for_exit(1h) == if is_signaled { 130 } else { 0 }
+
+    runs = first_number(process.stdout().lines().first_where(line => line.contains("with seed")))
+    counted = first_number(run_command("s checkpoints").stdout.lines().get(1))
+    expect runs is some(count) and count >= 4 and counted == count + 1
+  })
+}
+
+fn first_number(line: Str?) -> Int? { (try (try line).words().first()).to_int() }
 
 table Mistake | arguments: Str                   | exit_code: Int | message: Str {
   no_shelf    | ". offer --run sim a"            | 1              | "isn't a shelf"

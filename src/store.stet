@@ -3,6 +3,8 @@
 //     shelf.lock           marks the folder as a shelf, and is locked by whoever changes it
 //     records/000007.json  why input 7 was admitted. A record is never changed or removed
 //     inputs/000007        its bytes, until it has been replaced
+//     failures/exit-3      the first variation that made the simulator fail in that way
+//     claims/, tallies     see claims.stet and tallies.stet
 //
 // Saving a record is the one step that admits an input. The input's file is saved before that, and
 // the files that it replaces are removed after, so a crash can only leave too many.
@@ -13,7 +15,7 @@ import sha256
 import ./shelf { Input, InputId, Refusal, Shelf }
 
 const lock_name = "shelf.lock"
-const subfolders: List<Text> = ["records", "inputs", "claims"]
+const subfolders: List<Text> = ["records", "inputs", "claims", "failures"]
 
 // `gained` lists the checkpoints that the input added or reached with fewer bytes.
 data Record { input: Input, gained: List<Text> }
@@ -197,4 +199,14 @@ pub fn Store.read_input(edit self, id: InputId) -> List<u8>? {
   }
 
   bytes
+}
+
+// Saves an input that failed the simulator, unless the shelf has one of that kind. Returns the
+// file.
+pub fn Store.keep_failure(self, kind: Str, bytes: [u8]) -> Text {
+  file = "failures/{kind}"
+
+  // If it's busy, another tester is saving one right now.
+  @folder.save_new(file, bytes) catch io.Error { reason: :exists | :busy, .. } {}
+  file
 }

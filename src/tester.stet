@@ -1,4 +1,5 @@
 // One tester: it runs inputs through the simulator, and offers the useful ones to the shelf.
+import ./claims { Held }
 import ./shelf { InputId }
 import ./simulator { Failure, Simulator }
 import ./store { Offer, Store }
@@ -7,7 +8,7 @@ import ./tallies
 // `unreported` counts the runs that have reached each checkpoint since the last `report_runs`.
 pub type Tester {
   name: Text,
-  store: Store,
+  pub readonly store: Store,
   simulator: Simulator,
   unreported: Map<Text, Size> = Map(),
 }
@@ -26,6 +27,9 @@ pub fn Verdict.describe(self) -> Text {
 pub fn Tester.new(name: Str, take store: Store, take simulator: Simulator) -> Tester {
   Tester { name, store, simulator }
 }
+
+// Returns none if the shelf is empty.
+pub fn Tester.claim_input(edit self) -> Held? { claims.acquire(edit @store, @name) }
 
 pub fn Tester.try_input(edit self, bytes: [u8], parent: InputId?) -> Verdict {
   reached = match @simulator.run(bytes) {

@@ -1,0 +1,90 @@
+// The built-in random tester. In each turn it claims an input, and tries variations of it.
+import io
+import random { Rng }
+import tasks
+import ./shelf { InputId }
+import ./tester { Tester, Verdict }
+import ./variation
+
+// With neither limit, it goes on until it's canceled.
+pub data Plan { max_runs: Int?, max_time: Duration?, runs_per_turn: Int, seed: Int }
+
+// `runs` counts the variations that were tried, and not the second run of a promising one.
+pub type Explorer {
+  pub readonly tester: Tester,
+  pub readonly runs: Size = 0,
+  pub readonly admitted: Size = 0,
+  pub readonly failed: Size = 0,
+  plan: Plan,
+  started: MonotonicTime,
+  rng: Rng,
+  failures_shown: Set<Text> = Set(),
+}
+
+pub fn Explorer.new(take tester: Tester, plan: Plan) -> Explorer {
+  Explorer { tester, plan, started: Clock.monotonic(), rng: random.new(plan.seed) }
+}
+
+pub fn Explorer.run(edit self) {
+  while not @is_done() {
+    @take_turn() catch e {
+      // Being canceled is the usual way to stop, and makes the call that it interrupts fail.
+      if not tasks.is_canceled() { fail e }
+    }
+
+    as_cleanup(() => @tester.report_runs())
+  }
+}
+
+fn Explorer.is_done(self) -> Bool {
+  tasks.is_canceled()
+    or (@plan.max_runs is some(runs) and @runs >= runs)
+    or (@plan.max_time is some(time) and Clock.monotonic() - @started >= time)
+}
+
+fn Explorer.take_turn(edit self) {
+  held = @tester.claim_input() else return @start_from_nothing()
+  var parent = held.input, bytes = copy held.bytes
+  for _ in 0..@plan.runs_per_turn {
+    if @is_done() { return }
+    varied = variation.vary(edit @rng, bytes)
+    id = @try_variation(varied, parent) else continue
+
+    // The claim is on the checkpoint, so the turn goes on from a smaller input that reaches it.
+    if @tester.store.shelf.checkpoints[held.checkpoint].holder == id {
+      (parent, bytes) = (id, varied)
+    }
+  }
+}
+
+fn Explorer.start_from_nothing(edit self) {
+  for _ in 0..@plan.runs_per_turn {
+    if @is_done() { return }
+    if @try_variation(variation.vary(edit @rng, []), none) is not none { return }
+  }
+}
+
+// Returns the variation's id if it was admitted.
+fn Explorer.try_variation(edit self, bytes: [u8], parent: InputId?) -> InputId? {
+  verdict = @tester.try_input(bytes, parent)
+  @runs += 1
+  origin = if parent is some(id) { "from {id}" } else { "from nothing" }
+  match verdict {
+    :admitted(id) => {
+      @admitted += 1
+      Console.print("{origin}: {verdict.describe()} ({bytes.size.with_noun("byte", "bytes")})")
+      return id
+    }
+    :failed(failure, errors) => {
+      @failed += 1
+      if @failures_shown.add(failure.label()) {
+        example = @tester.store.keep_failure(failure.label(), bytes)
+        Console.print("{origin}: {verdict.describe()}. The shelf's {example} is an example")
+        if not errors.is_blank() { io.print_error(errors.trim_end()) }
+      }
+    }
+    :nothing_gained | :not_repeated => {}
+  }
+
+  none
+}
