@@ -9,7 +9,7 @@ pub data Simulator { command: CommandLine, timeout: Duration, scratch_file: Path
 pub type Outcome = reached(List<Text>) | failed(Failure, errors: Text)
 
 // After any of these, the list may be incomplete, and its last name may be cut short.
-pub type Failure = exited(Int) | killed(Int) | timed_out | left_running | not_utf8
+pub type Failure = exited(Int) | killed(Int) | timed_out | left_running | not_text
 
 // Returns a name that's fit for a file.
 pub fn Failure.label(self) -> Text {
@@ -18,7 +18,7 @@ pub fn Failure.label(self) -> Text {
     :killed(signal) => "signal-{signal}"
     :timed_out => "timeout"
     :left_running => "left-a-process-running"
-    :not_utf8 => "output-not-utf8"
+    :not_text => "output-not-text"
   }
 }
 
@@ -45,7 +45,7 @@ pub fn Simulator.run(self, input: [u8]) -> Outcome {
 
   if result.status is :killed(signal) { return failed(:killed(signal), result) }
   if result.code() != 0 { return failed(:exited(result.code()), result) }
-  :reached(listing.finish() else return failed(:not_utf8, result))
+  :reached(listing.finish() else return failed(:not_text, result))
 }
 
 fn failed(failure: Failure, result: exec.RunResult) -> Outcome {
@@ -53,7 +53,7 @@ fn failed(failure: Failure, result: exec.RunResult) -> Outcome {
 }
 
 // Collects names as they arrive, so that a long trace of a few checkpoints takes little memory.
-type Listing { names: Set<Text> = Set(), partial_line: List<u8> = [], is_utf8: Bool = true }
+type Listing { names: Set<Text> = Set(), partial_line: List<u8> = [], is_text: Bool = true }
 
 fn Listing.add(edit self, chunk: [u8]) {
   (whole_lines, some(rest)) = chunk.cut_last('\n') else return @partial_line.extend(chunk)
@@ -63,12 +63,14 @@ fn Listing.add(edit self, chunk: [u8]) {
 }
 
 fn Listing.end_line(edit self) {
-  if @partial_line.utf8() is some(text) {
+  // A name with a NUL couldn't be passed to a tester in its environment.
+  if @partial_line.utf8() is some(text) and not text.has(0) {
     for line in text.split('\n') {
-      if not line.is_blank() { @names.add(line.trim()) }
+      name = line.trim()
+      if not name.is_empty() { @names.add(name) }
     }
   } else {
-    @is_utf8 = false
+    @is_text = false
   }
 
   @partial_line.clear()
@@ -76,5 +78,5 @@ fn Listing.end_line(edit self) {
 
 fn Listing.finish(edit self) -> List<Text>? {
   @end_line()
-  if @is_utf8 { @names.keys() } else { none }
+  if @is_text { @names.keys() } else { none }
 }

@@ -49,6 +49,12 @@ test "it doesn't matter where the output is cut into chunks" {
 
 test "output that isn't text is refused" {
   var listing = Listing {}
-  listing.add(['a', '\n', 0xff, '\n', 'b'])
+  listing.add(['a', '\n', each(0xff, 0), '\n', 'b'])
   expect listing.finish() is none
+}
+
+test "only ASCII spaces, tabs, returns and form feeds are trimmed" {
+  var listing = Listing {}
+  listing.add([' ', '\t', '\r', 12, '\n', 11, '\n'])
+  expect listing.finish() == ["{Char(11)}"]
 }

@@ -29,7 +29,7 @@ expect_exit 0 "$PROGRAM" s offer --run 'cat {}' --parent 1 small
 cmp small s/inputs/000002
 
 expect_exit 1 "$PROGRAM" s offer --run cat binary
-expect_text out output-not-utf8
+expect_text out output-not-text
 expect_exit 1 "$PROGRAM" s offer --run 'sh -c "echo c; kill -KILL $$"' small
 expect_text out signal-9
 expect_exit 1 "$PROGRAM" s offer --run 'sh -c "echo c; sleep 60"' --timeout 200ms small
