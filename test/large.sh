@@ -1,0 +1,26 @@
+#!/bin/sh
+# Runs every command on a shelf of 100,000 checkpoints and 1,000 inputs, and on a 20 MB input.
+set -eu
+
+# With cat as the simulator, an input is its own list of checkpoints.
+seq -f 'core/unit/point-%.0f' 100000 > all
+{ cat all; yes core/unit/point-1 | head -n 1000000; } > bulky
+mkdir parts
+split -l 100 -a 3 all parts/
+
+"$PROGRAM" s init
+"$PROGRAM" s offer --run cat bulky
+"$PROGRAM" s explore --run cat --runs 10 --seed 1 > /dev/null
+"$PROGRAM" s check --run cat
+rm -r s
+
+"$PROGRAM" s init
+"$PROGRAM" s offer --run cat bulky
+"$PROGRAM" s offer --run cat --parent 1 parts/* > /dev/null
+[ "$(ls s/inputs | wc -l)" = 1000 ]
+"$PROGRAM" s status | grep -F '100,000 checkpoints covered by 1,000 inputs'
+[ "$("$PROGRAM" s checkpoints | wc -l)" = 100001 ]
+[ "$("$PROGRAM" s history | wc -l)" = 1002 ]
+"$PROGRAM" s claim --tester true
+"$PROGRAM" s explore --run cat --runs 200 --seed 1 > /dev/null
+"$PROGRAM" s check --run cat
