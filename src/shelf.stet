@@ -53,7 +53,7 @@ spec fn only_improves(before: Shelf, after: Shelf) -> Bool {
 spec fn size_of(shelf: Shelf, id: Int) -> Int { shelf.inputs.get(id - 1)?.size else 0 }
 
 // An input of this size would add the checkpoint, or reach it with fewer bytes.
-spec fn is_gain(shelf: Shelf, name: Str, size: Int) -> Bool {
+pub spec fn is_gain(shelf: Shelf, name: Str, size: Int) -> Bool {
   known = shelf.checkpoints.get(name) else return true
   size < size_of(shelf, known.holder)
 }

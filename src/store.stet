@@ -12,7 +12,7 @@ import codec
 import io
 import json { Json }
 import sha256
-import ./shelf { Input, InputId, Refusal, Shelf }
+import ./shelf { Input, InputId, Refusal, Shelf, is_gain }
 
 const lock_name = "shelf.lock"
 const subfolders: List<Text> = ["records", "inputs", "claims", "failures"]
@@ -135,6 +135,11 @@ pub data Offer { bytes: [u8], reached: [Text], parent: InputId?, tester: Str }
 
 // Admits the input if it gains anything over the shelf as it is now, and otherwise returns none.
 pub fn Store.offer(edit self, offer: Offer) -> InputId? {
+  // The steps come in the order that's safe at a crash, and none is taken if the one before failed.
+  claim before Store.save_input(_, _, _) { Store.lock returned _ }
+  claim before Store.save_record(_, id, _) { Store.save_input(_, id, _) returned _ }
+  claim before Store.remove_input(_, _) { Store.save_record returned _ }
+
   _lock = @lock()
   if offer.parent is some(parent) and not @shelf.has_input(parent) { fail Refusal.unknown_parent }
   size = offer.bytes.size
@@ -159,6 +164,11 @@ pub fn Store.offer(edit self, offer: Offer) -> InputId? {
 fn Store.save_input(self, id: InputId, bytes: [u8]) { @folder.save(input_file(id), bytes) }
 
 fn Store.save_record(self, id: InputId, record: Record) {
+  // A record that broke the rules would make the shelf unreadable for everyone.
+  proved require id == @shelf.inputs.size + 1 and (record.input.parent else 0) < id
+  proved require not record.gained.is_empty()
+  proved require every name in record.gained { is_gain(@shelf, name, record.input.size) }
+
   @folder.save_new(record_file(id), "{json.encode(record)}\n")
 }
 
@@ -183,7 +193,12 @@ fn Store.remove_unkept(self) {
   @folder.sync("inputs")
 }
 
-fn Store.remove_input(self, id: InputId) { @folder.remove(input_file(id), durable: false) }
+fn Store.remove_input(self, id: InputId) {
+  // No checkpoint depends on the file.
+  proved require every _, checkpoint in @shelf.checkpoints { checkpoint.holder != id }
+
+  @folder.remove(input_file(id), durable: false)
+}
 
 // Returns the bytes of an admitted input, or none if another process has replaced and removed it.
 pub fn Store.read_input(edit self, id: InputId) -> List<u8>? {
