@@ -2,7 +2,8 @@ stet 55 sha384:26ddffcae810c9e652173bd82c143449b901fbec22662ef3d37be99e9c436ea6b
 
 // All that this program may access. If its code needs more, stet check says what to add.
 limits src/main.stet
-  may read args
+  // An input that the user names may be a link to anywhere.
+  may read anything
   may edit $1, $TMPDIR, /tmp
   // The user supplies the simulator. Nothing in a shelf can choose a program.
   may run anything

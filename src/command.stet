@@ -20,7 +20,10 @@ pub CommandLine is Shown, FromText {
 pub data CannotRun { program: Text, cause: exec.FailureCause }
 
 pub CannotRun is Shown {
-  fn text(self) -> LogLine { "can't run {@program}: {@cause}" }
+  fn text(self) -> LogLine {
+    if @cause is :output_incomplete { return "{@program} left a process running, which was killed" }
+    "can't run {@program}: {@cause}"
+  }
 }
 
 // Saves the input as `file`, and returns a command that has that path in place of each {} and reads

@@ -72,14 +72,14 @@ fn Explorer.try_variation(edit self, bytes: [u8], parent: InputId?) -> InputId? 
   match verdict {
     :admitted(id) => {
       @admitted += 1
-      Console.print("{origin}: {verdict.describe()} ({bytes.size.with_noun("byte", "bytes")})")
+      show("{origin}: {verdict.describe()} ({bytes.size.with_noun("byte", "bytes")})")
       return id
     }
     :failed(failure, errors) => {
       @failed += 1
       if @failures_shown.add(failure.label()) {
         example = @tester.store.keep_failure(failure.label(), bytes)
-        Console.print("{origin}: {verdict.describe()}. The shelf's {example} is an example")
+        show("{origin}: {verdict.describe()}. The shelf's {example} is an example")
         if not errors.is_blank() { io.print_error(errors.trim_end()) }
       }
     }
@@ -88,3 +88,7 @@ fn Explorer.try_variation(edit self, bytes: [u8], parent: InputId?) -> InputId? 
 
   none
 }
+
+// A buffered line could be flushed while we hold the shelf's lock, and then a slow reader, such as
+// a pager, would hold up every tester.
+fn show(line: Str) { io.write_stdout("{line}\n") }

@@ -84,6 +84,9 @@ data CheckOptions {
 
 CheckOptions is cli.Cli { run as "--run COMMAND", timeout as "--timeout DURATION" }
 
+// What a shell reports for a program that's ended by SIGPIPE, as after `| head`.
+const closed_pipe_code: u8 = 141
+
 fn default_name() -> Text {
   pid = Process.pid()
   if Process.host_name() is :ok(host) { "{host}:{pid}" } else { "{pid}" }
@@ -99,7 +102,7 @@ fn offer(shelf: Path, scratch_file: Path, files: [cli.File], options: OfferOptio
   var tester = Tester.new(options.name else default_name(), opened, simulator), exit_code: u8 = 0
   for file in files {
     verdict = tester.try_input(io.read(file.path()), options.parent)
-    Console.print("{printf.replace_control_chars(file.text())}: {verdict.describe()}")
+    io.write_stdout("{printf.replace_control_chars(file.text())}: {verdict.describe()}\n")
     if verdict is :failed(_, errors) {
       if not errors.is_blank() { io.print_error(errors.trim_end()) }
       exit_code = 1
@@ -202,6 +205,8 @@ fn main() -> u8 {
   options = cli.read<Options>("shelf") catch e { return cli.report(e) }
   (exit_code, received) = sockets.until_signal([:int, :term, :hup], 5s, () => {
     run(options.shelf.path(), options.action) catch e {
+      if e is io.Error { reason: :closed, .. } { return closed_pipe_code }
+
       // A signal makes the call that it interrupts fail, which isn't worth reporting.
       if tasks.is_canceled() { 1 } else { io.report(1, "shelf: {e}") }
     }

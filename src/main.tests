@@ -238,6 +238,14 @@ test "a time limit or a signal stops the exploring, and its runs are still count
 
 fn first_number(line: Str?) -> Int? { (try (try line).words().first()).to_int() }
 
+test "a reader that goes away ends the tool quietly" {
+  with_shelf([], () => {
+    process = start_command("s history")
+    process.close_output()
+    expect process.wait_for_exit(1m) == 141 and process.stderr() == ""
+  })
+}
+
 table Mistake | arguments: Str                   | exit_code: Int | message: Str {
   no_shelf    | ". offer --run sim a"            | 1              | "isn't a shelf"
   full_folder | ". init"                         | 1              | "has other files"

@@ -57,3 +57,9 @@ expect_text out 'admitted as 3'
 expect_text out 'ann         2  a'
 expect_exit 0 "$PROGRAM" s status
 expect_text out 'nobody is exploring'
+expect_exit 1 "$PROGRAM" s claim --tester 'sh -c "sleep 60 &"'
+expect_text err 'left a process running'
+
+# An input may be a link that leads out of the temporary folder that this runs in.
+ln -s "$(realpath "$0")" linked
+expect_exit 0 "$PROGRAM" s offer --run true linked
