@@ -27,3 +27,28 @@ The spec is a short brief. These are the readings that the program takes.
    even through inputs that have been replaced.
 6. A tester is never sent to a checkpoint that somebody is exploring while another is free, and
    a tester that dies doesn't keep its claim.
+
+## Other rules
+- A tie in size goes to the input that was admitted first. An empty input is allowed.
+- A checkpoint's name is trimmed of ASCII whitespace, and empty lines are skipped. A run fails if
+  its output isn't UTF-8 or has a NUL, or if it leaves a process running, which is then killed.
+- A checkpoint's *attention* is the runs that reached it, plus 100 for each time it was claimed.
+  The one with the least is claimed next, and a tie goes to the oldest.
+- A claim is on a checkpoint, and outlasts the replacement of its input. A suspended tester keeps
+  its claim.
+- Runs are added to the shared counts at the end of a turn or an `offer`, so a tester that's killed
+  loses its latest, as does an `offer` that stops early. The second run of a promising input isn't
+  counted, and nor is a failed run. Deleting the file `tallies` starts the counts again.
+- On an empty shelf, `explore` varies the empty input, and `claim` fails.
+- A replaced input's bytes are deleted, and its record stays. A crash can leave an extra file in
+  inputs/, which the next `offer`, `explore` or `claim` removes.
+- A shelf whose records or inputs are found missing or edited is reported as damaged, and isn't
+  repaired. Restore the file, or offer its inputs to a new shelf.
+- `init` refuses a folder that has other files, and leaves an existing shelf as it is.
+- No link inside a shelf is followed. A shelf can't be changed through a link that leads out of the
+  temporary folder, so name it by its real path there.
+- The exit code is 2 for a wrong command line, and 1 for any other failure. That includes an `offer`
+  in which any run failed, an `explore` in which all did, and a `check` that found a fault. An
+  input that gains nothing isn't a failure. `claim` passes on its tester's code.
+- `offer` stops at a file that it can't read, and keeps what it has already admitted.
+- A tester that gets SIGKILL leaves its scratch folder in the temporary folder.

@@ -1,0 +1,1 @@
+write, then wait for a while, and read it back
