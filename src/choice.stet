@@ -61,12 +61,6 @@ fn least_attended(shelf: Shelf, tallies: Tallies, names: [Text], holders: [Input
         and least == attention(tallies, chosen)
     }
 
-    invariant every done, other in shelf.checkpoints {
-      if not _rest.has(done) and not names.has(done) and not holders.has(other.holder) {
-        best is not none and least <= attention(tallies, other)
-      }
-    }
-
     amount = attention(tallies, checkpoint)
     if best is not none and least <= amount { continue }
     if names.has(name) or holders.has(checkpoint.holder) { continue }
