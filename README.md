@@ -65,15 +65,15 @@ These are about the shelf as its records describe it:
   only if all are busy. No checkpoint whose input is free has had less attention than the one that's
   chosen.
 
-And these are about an offer's steps on disk. It takes the lock, saves the input, saves a record
-that follows the rules, and only then removes inputs, and never one that holds a checkpoint in the
-records that it has read.
+And these are about an offer's steps on disk. It takes the lock, saves the input, and saves a record
+that has the input's true size and parent and lists only checkpoints that it gained. Only then does
+it remove inputs, and never one that holds a checkpoint in the records that it has read.
 
 ## What's only tested
 
 That the lock and those steps keep the rules when testers run at once, are killed or lose power is
 tested, by simulated faults and by real testers that are killed at random. So are reading the
-simulator's output, writing and reading records, finding the current claims, counting runs, making
-variations and printing reports. The largest shelf tested has 100,000 checkpoints and over 1,000
-inputs. Each record is checked against the rules whenever it's read, and so is each input against
-its hash.
+simulator's output, writing and reading records, finding the current claims, working out attention
+from the counts of runs and claims, making variations and printing reports. The largest shelf tested
+has 100,000 checkpoints and over 1,000 inputs. Each record is checked against the rules whenever
+it's read, and so is each input against its hash.

@@ -140,6 +140,14 @@ pub fn Store.offer(edit self, offer: Offer) -> InputId? {
   claim before Store.save_record(_, id, _) { Store.save_input(_, id, _) returned _ }
   claim before Store.remove_input(_, _) { Store.save_record returned _ }
 
+  // What's saved is what was offered.
+  claim before Store.save_input(_, _, bytes) { bytes == offer.bytes }
+  claim before Store.save_record(_, _, record) {
+    record.input.size == offer.bytes.size
+      and record.input.parent == offer.parent
+      and every name in record.gained { offer.reached.has(name) }
+  }
+
   _lock = @lock()
   if offer.parent is some(parent) and not @shelf.has_input(parent) { fail Refusal.unknown_parent }
   size = offer.bytes.size
