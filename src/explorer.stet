@@ -43,9 +43,16 @@ fn Explorer.is_done(self) -> Bool {
 }
 
 fn Explorer.take_turn(edit self) {
+  // Whatever is tried has just been made by varying the input that's named as its parent.
+  claim before Tester.try_input(_, tried, named) {
+    last variation.vary(_, original) returned made and made == tried and is_input(named, original)
+  }
+
   held = @tester.claim_input() else return @start_from_nothing()
   var parent = held.input, bytes = copy held.bytes
   for _ in 0..@plan.runs_per_turn {
+    invariant is_input(parent, bytes)
+
     if @is_done() { return }
     varied = variation.vary(edit @rng, bytes)
     id = @try_variation(varied, parent) else continue
@@ -55,6 +62,15 @@ fn Explorer.take_turn(edit self) {
       (parent, bytes) = (id, varied)
     }
   }
+}
+
+// These bytes were claimed under this id, or admitted under it. With no id, there are no bytes.
+spec fn is_input(id: InputId?, bytes: [u8]) -> Bool {
+  (id is none and bytes.is_empty())
+    or any Tester.claim_input(_) returned some(held) { id == held.input and bytes == held.bytes }
+    or any Tester.try_input(_, tried, _) returned :admitted(given) {
+      id == given and bytes == tried
+    }
 }
 
 fn Explorer.start_from_nothing(edit self) {

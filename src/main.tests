@@ -1,11 +1,13 @@
 // These tests run the real main on a simulated machine.
 import exec { Script }
 import io
+import random
 import tasks
 import server/scenarios {
   CommandResult, HostProcess, start_command, check_all_or_nothing, check_concurrent, power_loss,
   read_file, read_file_bytes, run_command, write_file,
 }
+import ./variation
 
 with scenarios
 
@@ -191,6 +193,41 @@ test "exploring finds new checkpoints, shrinks a bulky input and records the par
 
     rows = run_command("s history").stdout.lines()
     expect rows[2..].all(row => row.words().get(1)?.to_int() is not none)
+  })
+}
+
+// Returns the columns input, parent and bytes of the history.
+fn family_tree() -> List<Text> {
+  rows = run_command("s history").stdout.lines()
+  rows[1..].map(row => row.words().list()[..3].join(" "))
+}
+
+test "each parent on record is the input that was really varied" {
+  seed = each(1..=3)
+  bulky = "----------a----------"
+  with_shelf(["z", "a{bulky}"], () => {
+    write_file("bulky", bulky)
+    _ = run_command("s offer {sim} z z a{bulky} bulky")
+    _ = run_command("s offer {sim} z")
+    expect run_command("s explore {sim} --runs 60 --turn 60 --seed {seed}").exit_code == 0
+
+    // The same seed repeats the turn here. It's on a, and varies the smallest input that has one.
+    var rng = random.new(seed), parent = 3, original = copy bulky.bytes
+    var smallest = Map.of_pairs([(u8('z'), 1), (u8('a'), bulky.size)])
+    var expected: List<Text> = ["1 - 1", "2 - 22", "3 - 21"]
+    for _ in 0..60 {
+      varied = variation.vary(edit rng, original)
+      gained = varied.filter(byte => {
+        byte is 'a'..='z' and varied.size < (smallest.get(byte) else Int.max_value())
+      })
+
+      if gained.is_empty() or varied.has('!') { continue }
+      for letter in gained { smallest[letter] = varied.size }
+      expected.push("{expected.size + 1} {parent} {varied.size}")
+      if gained.has('a') { (parent, original) = (expected.size, varied) }
+    }
+
+    expect parent > 4 and family_tree() == expected
   })
 }
 

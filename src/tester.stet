@@ -32,6 +32,10 @@ pub fn Tester.new(name: Str, take store: Store, take simulator: Simulator) -> Te
 pub fn Tester.claim_input(edit self) -> Held? { claims.acquire(edit @store, @name) }
 
 pub fn Tester.try_input(edit self, bytes: [u8], parent: InputId?) -> Verdict {
+  // The shelf is offered these bytes and this parent, and an id in the verdict is the shelf's.
+  claim before Store.offer(_, offer) { offer.bytes == bytes and offer.parent == parent }
+  claim if succeeds and result is :admitted(id) { Store.offer returned some(id) }
+
   reached = match @simulator.run(bytes) {
     :reached(names) => names
     :failed(failure, errors) => return :failed(failure, errors)
