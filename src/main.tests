@@ -132,6 +132,10 @@ fn start_claim(name: Str) -> HostProcess {
 
 fn explored() -> List<Text> {
   _ = tasks.sleep(1m)
+  explored_now()
+}
+
+fn explored_now() -> List<Text> {
   rows = run_command("s status").stdout.lines()
   rows[min(4, rows.size)..].map(row => row.words().list().join(" ")).sorted()
 }
@@ -176,6 +180,41 @@ test "testers that claim at the same moment get different inputs" {
     })
 
     expect explored() == ["ann 1 a", "ann 2 b", "ann 3 c"]
+  })
+}
+
+test "an explorer holds its claim for the whole turn, and keeps other testers away" {
+  with_shelf(["a--------", "b"], () => {
+    _ = run_command("s offer {sim} a-------- b b b")
+    Exec.register("steady", Script { steps: [:stdout("a\n"), :sleep(1m)] })
+    ann = start_command("s explore --name ann --run steady --timeout 1h --runs 8 --turn 8 --seed 1")
+
+    // Look in the middle of each run. Claims add to b's attention, so only ann keeps them from a.
+    _ = tasks.sleep(30s)
+    var looks = 0
+    while ann.exit_code() is none {
+      expect explored_now() == ["ann 1 a"]
+      expect run_command("s claim --tester 'sim \{}'") == CommandResult { stdout: "b\n" }
+      looks += 1
+      _ = tasks.sleep(1m)
+    }
+
+    // The turn went on after it had replaced the input that it claimed.
+    expect looks > 8 and not collection().has("a--------")
+    expect ann.exit_code() == 0 and explored_now().is_empty()
+  })
+}
+
+test "an explorer gives up its claim after each turn, and the next goes to another checkpoint" {
+  with_shelf(["a", "b"], () => {
+    _ = run_command("s offer {sim} a b")
+    Exec.register("steady", Script { steps: [:sleep(1m)] })
+    _ = start_command("s explore --name ann --run steady --timeout 1h --turn 2")
+    _ = tasks.sleep(30s)
+    expect explored_now() == ["ann 1 a"]
+    for held in ["ann 1 a", "ann 2 b", "ann 2 b", "ann 1 a"] { expect explored() == [held] }
+    expect run_command("s checkpoints").stdout.lines()[1..]
+      == ["   1       2      1       1      1  a", "   1       1      2       2      1  b"]
   })
 }
 
