@@ -44,6 +44,10 @@ The spec is a short brief. These are the readings that the program takes.
   inputs/, which the next `offer`, `explore` or `claim` removes.
 - A shelf whose records or inputs are found missing or edited is reported as damaged, and isn't
   repaired. Restore the file, or offer its inputs to a new shelf.
+- A record is known to be missing or edited by its line in `records.sha256`, which is written before
+  the admission is reported. If a crash or an older release left a line out, or the file is deleted,
+  the next `offer`, `explore` or `claim` takes the records as they are, and adds it. While there's
+  no such file, an input that has no record is reported as damage, and isn't removed.
 - `init` refuses a folder that has other files, and leaves an existing shelf as it is.
 - No link inside a shelf is followed. A shelf can't be changed through a link that leads out of the
   temporary folder, so name it by its real path there.

@@ -2,19 +2,21 @@
 //
 //     shelf.lock           marks the folder as a shelf, and is locked by whoever changes it
 //     records/000007.json  why input 7 was admitted. A record is never changed or removed
+//     records.sha256       a checksum for each record, so that a lost or edited one is noticed
 //     inputs/000007        its bytes, until it has been replaced
 //     failures/exit-3      the first variation that made the simulator fail in that way
 //     claims/, tallies     see claims.stet and tallies.stet
 //
-// Saving a record is the one step that admits an input. The input's file is saved before that, and
-// the files that it replaces are removed after, so a crash can only leave too many.
-import codec
+// Saving a record is the one step that admits an input. The input's file is saved before that. The
+// record's checksum is added after, and only then are the files that it replaces removed. So a
+// crash can only leave too many inputs, or too few checksums.
 import io
 import json { Json }
-import sha256
+import ./checksums { fingerprint }
 import ./shelf { Input, InputId, Refusal, Shelf, is_gain }
 
 const lock_name = "shelf.lock"
+const checksums_file = "records.sha256"
 const subfolders: List<Text> = ["records", "inputs", "claims", "failures"]
 
 // `gained` lists the checkpoints that the input added or reached with fewer bytes.
@@ -33,9 +35,14 @@ pub Problem is Shown {
   }
 }
 
-// `shelf` is what the records say, as far as they've been read, and `last_record` is the last of
-// those.
-pub type Store { pub readonly folder: io.Folder, pub readonly shelf: Shelf, last_record: List<u8> }
+// `shelf` is what the records say, as far as they've been read. `last_record` is the last of those,
+// and `checksums` has a line for each.
+pub type Store {
+  pub readonly folder: io.Folder,
+  pub readonly shelf: Shelf,
+  last_record: List<u8> = [],
+  checksums: List<u8> = [],
+}
 
 // Makes an empty shelf, or leaves one that's there as it is.
 pub fn create(path: Path) {
@@ -53,6 +60,7 @@ pub fn open_to_read(path: Path) -> Store { load(io.Folder.open_to_read(path)) }
 pub fn open_to_edit(path: Path) -> Store {
   var store = load(io.Folder.open_to_edit(path))
   _lock = store.lock()
+  store.folder.sync_all([checksums_file, ""])
   store.remove_unkept()
   store
 }
@@ -60,13 +68,19 @@ pub fn open_to_edit(path: Path) -> Store {
 fn load(take folder: io.Folder) -> Store {
   if not folder.exists(lock_name) { fail Problem.not_a_shelf }
 
-  // The listing comes first, so that a record that's added meanwhile can't look like one after a
-  // gap.
+  // The listings come first, so that a file that's added meanwhile can't look like one after a gap.
   listed = folder.list_names("records").filter_map(name => parse_id(try name.strip_suffix(".json")))
-  var store = Store { folder, shelf: Shelf.new(), last_record: [] }
+  present = folder.list_names("inputs").filter_map(parse_id)
+  var store = Store { folder, shelf: Shelf.new() }
   store.catch_up()
-  if listed.any(id => not store.shelf.has_input(id)) {
-    fail Problem.damaged(record_file(store.shelf.next_id()), "is missing")
+
+  // The next input may be waiting for its record, or may have been left by a crash. But only the
+  // checksums can tell that from an input that has lost its record.
+  next = store.shelf.next_id()
+  if listed.any(id => id >= next)
+      or present.any(id => id > next)
+      or (present.has(next) and not store.folder.exists(checksums_file)) {
+    fail Problem.damaged(record_file(next), "is missing")
   }
 
   store
@@ -81,19 +95,29 @@ fn parse_id(name: Str) -> InputId? {
   if name == id.zero_pad(6) { id } else { none }
 }
 
-fn fingerprint(bytes: [u8]) -> Text { codec.hex(sha256.sha256(bytes)) }
-
 fn Store.read_if_there(self, file: Str) -> List<u8>? {
   @folder.read(file) catch io.Error { reason: :missing, .. } { none }
 }
 
 // Reads the records that have been added since the last time. That needs no lock.
 fn Store.catch_up(edit self) {
+  // The checksums are read first, since each is written after its record.
+  listed = @read_if_there(checksums_file) else []
+  expected = checksums.parse(listed.strip_prefix(@checksums) else listed)
   loop {
     file = record_file(@shelf.next_id())
-    saved = @read_if_there(file) else return
+    saved = @read_if_there(file) else {
+      if expected.has(file) { fail Problem.damaged(file, "is missing") }
+      return
+    }
+
     record = json.decode_saved<Record>(saved) catch _ {
       fail Problem.damaged(file, "can't be read as a record")
+    }
+
+    found = fingerprint(saved)
+    if expected.get(file) is some(checksum) and checksum != found {
+      fail Problem.damaged(file, "doesn't match its checksum")
     }
 
     _ = @shelf.admit(record.input, record.gained) catch _ {
@@ -101,6 +125,7 @@ fn Store.catch_up(edit self) {
     }
 
     @last_record = saved
+    @checksums.extend(checksums.line(file, found))
   }
 }
 
@@ -120,7 +145,22 @@ pub fn Store.lock(edit self) -> io.File {
 
   // A writer may have been killed before its record was durable, and we're about to rely on it.
   @folder.sync("records")
+  @save_checksums()
   lock
+}
+
+// Adds the checksums that aren't on disk yet. The caller holds the lock, and has caught up with
+// records that are durable.
+fn Store.save_checksums(self) {
+  if @read_if_there(checksums_file) is some(saved) and @checksums.starts_with(saved) {
+    if saved.size == @checksums.size { return }
+    file = @folder.open_to_write(checksums_file, create: false)
+    file.write_at(saved.size, @checksums[saved.size..])
+    file.sync()
+  } else {
+    // The shelf is new, or a power cut has garbled the last addition.
+    @folder.save(checksums_file, @checksums)
+  }
 }
 
 // Like `lock`, but lets other readers in, and works for a user who can't write to the shelf.
@@ -138,7 +178,10 @@ pub fn Store.offer(edit self, offer: Offer) -> InputId? {
   // The steps come in the order that's safe at a crash, and none is taken if the one before failed.
   claim before Store.save_input(_, _, _) { Store.lock returned _ }
   claim before Store.save_record(_, id, _) { Store.save_input(_, id, _) returned _ }
-  claim before Store.remove_input(_, _) { Store.save_record returned _ }
+  claim before Store.remove_input(_, _) {
+    Store.save_record returned _
+      and after Store.save_record(_, _, _) returned _ { Store.save_checksums returned _ }
+  }
 
   // What's saved is what was offered.
   claim before Store.save_input(_, _, bytes) { bytes == offer.bytes }
@@ -165,6 +208,7 @@ pub fn Store.offer(edit self, offer: Offer) -> InputId? {
   @save_input(id, offer.bytes)
   @save_record(id, Record { input, gained })
   @catch_up()
+  @save_checksums()
   @remove_unkept()
   id
 }

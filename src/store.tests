@@ -48,6 +48,7 @@ test "what a crash left is removed, and other people's files aren't" {
 
 table Damage   | file: Str             | contents: Str? | why: Literal {
   first_record | "records/000001.json" | none           | "is missing"
+  last_record  | "records/000002.json" | none           | "is missing"
   torn_record  | "records/000002.json" | "\{"           | "can't be read as a record"
   kept_input   | "inputs/000002"       | none           | "is missing"
   idle_record  | "records/000003.json"
@@ -72,6 +73,65 @@ test "a damaged shelf is refused, and nothing is removed from it" {
   expect io.list_names("s/inputs") == before
 }
 
+fn edit_file(path: Path, from: Str, to: Str) {
+  text = io.read_text(path)
+  expect text.contains(from)
+  io.save(path, text.replace(from, to))
+}
+
+test "an edit to any part of any record is blamed on that record" {
+  var early = new_store(), store = open_to_edit("s")
+  _ = store.add("xxxxx", ["a"])
+  _ = store.add("yyyy", ["a", "b"], 1)
+  _ = store.add("zzz", ["a", "b"], 1)
+  (name, from, to) = each(
+    ("000001.json", `"size":5`, `"size":1`),
+    ("000001.json", `"ann"`, `"bo"`),
+    ("000002.json", `"size":4`, `"size":9`),
+    ("000002.json", `"a","b"`, `"a"`),
+    ("000003.json", `"size":3`, `"size":1`),
+    ("000003.json", `"parent":1`, `"parent":2`),
+    ("000003.json", `"a","b"`, `"a","b","c"`),
+  )
+
+  edit_file("s/records/{name}", from, to)
+  expect open_to_read("s") fails Problem.damaged("records/{name}", "doesn't match its checksum")
+  expect early.add("w", ["d"]) fails Problem.damaged("records/{name}", "doesn't match its checksum")
+  expect io.list_names("s/inputs") == ["000003"]
+}
+
+test "a running tester doesn't take the place of a record that has been lost" {
+  var early = new_store(), store = open_to_edit("s")
+  _ = store.add("x", ["a"])
+  io.remove("s/records/000001.json")
+  if each(false, true) { io.remove("s/inputs/000001") }
+  before = io.list_names("s/inputs")
+  expect early.add("y", ["b"]) fails Problem.damaged("records/000001.json", "is missing")
+  expect io.list_names("s/inputs") == before
+}
+
+test "checksums that are lost, cut short or garbled are made again by the next writer" {
+  var store = new_store()
+  _ = store.add("x", ["a"])
+  _ = store.add("y", ["b"])
+  whole = io.read("s/records.sha256")
+  io.save("s/records.sha256", concat([whole[..each(0, 10, 86, 171)], each("", "\0\0")]))
+  if each(false, true) { io.remove("s/records.sha256") }
+  expect open_to_read("s").shelf == store.shelf
+  if each(false, true) { _ = open_to_edit("s") } else { _ = store.lock() }
+  expect io.read("s/records.sha256") == whole
+}
+
+test "with no checksums, an input that has no record isn't taken for what a crash left" {
+  var store = new_store()
+  _ = store.add("x", ["a"])
+  io.remove("s/records.sha256")
+  io.remove("s/records/000001.json")
+  expect open_to_read("s") fails Problem.damaged("records/000001.json", "is missing")
+  expect open_to_edit("s") fails Problem.damaged("records/000001.json", "is missing")
+  expect io.list_names("s/inputs") == ["000001"]
+}
+
 test "inputs aren't thrown away because their records are gone" {
   var store = new_store()
   _ = store.add("x", ["a"])
@@ -93,6 +153,7 @@ test "a process that knew an earlier shelf can't write to a new one in the same 
   _ = stale.add("x", ["a"])
   io.remove_tree("s/records")
   io.remove_tree("s/inputs")
+  io.remove("s/records.sha256")
   var fresh = new_store()
   _ = fresh.add("y", ["b"])
   expect stale.add("z", ["c"]) fails Problem.damaged(

@@ -63,3 +63,25 @@ expect_text err 'left a process running'
 # An input may be a link that leads out of the temporary folder that this runs in.
 ln -s "$(realpath "$0")" linked
 expect_exit 0 "$PROGRAM" s offer --run true linked
+
+# Every command refuses a shelf whose last record is lost or edited, and none removes an input.
+expect_damage() {
+  for command in check status checkpoints history 'offer --run cat a' 'claim --tester true' \
+    'explore --run cat --runs 1'; do
+    expect_exit 1 "$PROGRAM" damaged $command
+    expect_text err "$1"
+  done
+  cmp b damaged/inputs/000002
+}
+
+printf 'a\n' > a
+printf 'b\n\n\n\n' > b
+expect_exit 0 "$PROGRAM" damaged init
+expect_exit 0 "$PROGRAM" damaged offer --run cat a b
+(cd damaged && sha256sum --check --quiet records.sha256)
+mv damaged/records/000002.json record
+expect_damage 'records/000002.json is missing'
+sed 's/"size":5/"size":1/' record > damaged/records/000002.json
+expect_damage "records/000002.json doesn't match its checksum"
+cp record damaged/records/000002.json
+expect_exit 0 "$PROGRAM" damaged check --run cat
