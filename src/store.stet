@@ -254,6 +254,10 @@ fn Store.remove_input(self, id: InputId) {
 
 // Returns the bytes of an admitted input, or none if another process has replaced and removed it.
 pub fn Store.read_input(edit self, id: InputId) -> List<u8>? {
+  claim if succeeds and result is some(bytes) {
+    bytes.size == @shelf.input(id).size and fingerprint(bytes) == @shelf.input(id).sha256
+  }
+
   file = input_file(id)
   bytes = @read_if_there(file) else {
     @catch_up()
@@ -263,6 +267,11 @@ pub fn Store.read_input(edit self, id: InputId) -> List<u8>? {
 
   if fingerprint(bytes) != @shelf.input(id).sha256 {
     fail Problem.damaged(file, "isn't what was admitted")
+  }
+
+  // The record may have been edited before it had a checksum.
+  if bytes.size != @shelf.input(id).size {
+    fail Problem.damaged(record_file(id), "has the wrong size for its input")
   }
 
   bytes

@@ -148,6 +148,25 @@ test "an edited input isn't handed out" {
   expect store.read_input(1) fails Problem.damaged("inputs/000001", "isn't what was admitted")
 }
 
+test "a record's wrong size is found even if it had no checksum" {
+  var store = new_store()
+  _ = store.add("xxxxx", ["a"])
+  io.remove("s/records.sha256")
+  edit_file("s/records/000001.json", `"size":5`, each(`"size":1`, `"size":6`))
+  store = open_to_edit("s")
+  expect store.read_input(1) fails Problem.damaged(
+    "records/000001.json",
+    "has the wrong size for its input",
+  )
+}
+
+test "a kept input that's gone isn't taken for one that was replaced" {
+  var store = new_store()
+  _ = store.add("x", ["a"])
+  io.remove("s/inputs/000001")
+  expect store.read_input(1) fails Problem.damaged("inputs/000001", "is missing")
+}
+
 test "a process that knew an earlier shelf can't write to a new one in the same folder" {
   var stale = new_store()
   _ = stale.add("x", ["a"])
