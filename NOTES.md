@@ -15,6 +15,8 @@ The spec is a short brief. These are the readings that the program takes.
   inputs, they share, and nobody waits.
 - **How compact is the collection?** It keeps the smallest known input for each checkpoint. That
   isn't always the fewest inputs that would cover them all.
+- **What if a tester is suspended while it's changing the shelf?** Other writers wait for it, since
+  taking the lock from a process that may wake up could break rules 1 and 2.
 
 ## Rules that must always hold
 1. A checkpoint that the shelf has covered stays covered by an input that's there, even if testers
@@ -34,8 +36,11 @@ The spec is a short brief. These are the readings that the program takes.
   its output isn't UTF-8 or has a NUL, or if it leaves a process running, which is then killed.
 - A checkpoint's *attention* is the runs that reached it, plus 100 for each time it was claimed.
   The one with the least is claimed next, and a tie goes to the oldest.
-- A claim is on a checkpoint, and outlasts the replacement of its input. A suspended tester keeps
-  its claim.
+- A claim is on a checkpoint, and outlasts the replacement of its input.
+- A suspended tester keeps its claim. If it has the shelf's lock just then, every `offer`, `explore`
+  and `claim` waits until it's resumed or killed, even past `--for`, and says so after 10 s.
+- `status`, `checkpoints`, `history` and `check` never wait for a tester, or hold one up. `status`
+  may leave out a claim that begins or ends while it looks.
 - Runs are added to the shared counts at the end of a turn or an `offer`, so a tester that's killed
   loses its latest, as does an `offer` that stops early. The second run of a promising input isn't
   counted, and nor is a failed run. Deleting the file `tallies` starts the counts again.

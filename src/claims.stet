@@ -7,6 +7,9 @@ import ./shelf { InputId }
 import ./store { Problem, Store }
 import ./tallies { Tally }
 
+// A claim is written and locked under this name, so that a reader never meets half of one.
+const draft = "claims/draft"
+
 pub data Claim { tester: Text, checkpoint: Text, input: InputId }
 Claim is Json
 
@@ -38,24 +41,30 @@ pub fn acquire(edit store: Store, tester: Str) -> Held? {
 
   var number = 1
   while live.has("claims/{number}") { number += 1 }
-  locked_file = store.folder.create_new("claims/{number}", replacing: none)
+  store.folder.remove(draft, durable: false)
+  locked_file = store.folder.create_new(draft, replacing: none)
   locked_file.add(json.encode(Claim { tester, checkpoint: name, input }))
   locked_file.lock()
+  store.folder.rename(draft, "claims/{number}", durable: false)
   Held { checkpoint: name, input, bytes, locked_file }
 }
 
-pub fn current(edit store: Store) -> List<Claim> {
-  _lock = store.lock_to_read()
-  survey(store).live.values()
+// Doesn't take the store's lock, which a suspended tester may have.
+pub fn current(store: Store) -> List<Claim> {
+  // One look could find both a claim and the one that followed it. Those that two looks find were
+  // all held at the moment between them.
+  first = survey(store).live
+  second = survey(store).live
+  second.filter_map((file, held) => if first.get(file) == held { copy held } else { none })
 }
 
-// The caller holds the store's lock, so no claim is being made.
+// Unless the caller holds the store's lock, this may miss a claim that's made meanwhile.
 fn survey(store: Store) -> Survey {
   var found = Survey {}
   for name in store.folder.list_names("claims") {
     if name.parse_digits(10) is none { continue }
     file = "claims/{name}"
-    opened = store.folder.open(file)
+    opened = store.folder.open(file) catch io.Error { reason: :missing, .. } { continue }
     if is_locked(opened) {
       found.live[file] = json.decode<Claim>(opened.read_all()) catch json.Error(_) {
         fail Problem.damaged(file, "can't be read as a claim")

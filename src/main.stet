@@ -145,7 +145,8 @@ fn lend(shelf: Path, scratch_file: Path, options: ClaimOptions) -> u8 {
 
 fn status(shelf: Path) -> u8 {
   var opened = store.open_to_read(shelf)
-  current = claims.current(edit opened)
+  current = claims.current(opened)
+  opened.catch_up()  // A claim may be on an input that has only just been admitted.
   io.write_stdout(reports.status(opened.shelf, current))
   0
 }

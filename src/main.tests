@@ -2,6 +2,7 @@
 import exec { Script }
 import io
 import random
+import sim as simulation
 import tasks
 import server/scenarios {
   CommandResult, HostProcess, start_command, check_all_or_nothing, check_concurrent, power_loss,
@@ -130,8 +131,8 @@ fn start_claim(name: Str) -> HostProcess {
   start_command("s claim --name {name} --tester slow")
 }
 
-fn explored() -> List<Text> {
-  _ = tasks.sleep(1m)
+fn explored(after_waiting: Duration = 1m) -> List<Text> {
+  _ = tasks.sleep(after_waiting)
   explored_now()
 }
 
@@ -215,6 +216,86 @@ test "an explorer gives up its claim after each turn, and the next goes to anoth
     for held in ["ann 1 a", "ann 2 b", "ann 2 b", "ann 1 a"] { expect explored() == [held] }
     expect run_command("s checkpoints").stdout.lines()[1..]
       == ["   1       2      1       1      1  a", "   1       1      2       2      1  b"]
+  })
+}
+
+// Tries suspending a process before each of its file operations, until `meanwhile` has run. Returns
+// false if it ended first. Here the pause counts toward the operation's time limit of 30s.
+fn suspend_anywhere(process: HostProcess, max_operations: Int, meanwhile: concurrent fn()) -> Bool {
+  operation = each(1..=max_operations)
+  (_, was_suspended) = simulation.pause_at_file_operation(
+    operation,
+    1h,
+    () => process.wait_for_exit(2h),
+    _ => {
+      meanwhile()
+      true
+    },
+  )
+
+  if operation == 1 { expect was_suspended is not none }
+  if operation == max_operations { expect was_suspended is none }  // So none was left out.
+  was_suspended is not none
+}
+
+test "readers answer wherever a tester is suspended, and other testers finish once it resumes" {
+  with_shelf(["a--", "b"], () => {
+    _ = run_command("s offer {sim} a--")
+    Exec.register("constant", Script { steps: [:stdout("a\n")] })
+    ann = start_command("s explore --run constant --timeout 1h --runs 1 --seed 3")
+    was_suspended = suspend_anywhere(ann, 160, () => {
+      for reader in ["status", "checkpoints", "history", "check"] {
+        expect start_command("s {reader}").wait_for_exit(1s) == 0
+      }
+
+      _ = start_command("s offer {sim} b").wait_for_exit(2s)
+    })
+
+    _ = tasks.sleep(1m)
+    expect ann.exit_code() == 0 and ann.stdout().contains("1 admitted")
+    if was_suspended { expect collection().has("b") }
+    expect run_command("s check").exit_code == 0
+  })
+}
+
+test "a suspended status holds up nobody, and doesn't show two testers on one checkpoint" {
+  with_shelf(["a", "b", "c"], () => {
+    _ = run_command("s offer {sim} a b")
+    ann = start_claim("ann")
+    expect explored() == ["ann 1 a"]
+    bo = start_claim("bo")
+    expect explored() == ["ann 1 a", "bo 2 b"]
+    _ = run_command("s offer {sim} a")
+
+    // The new testers take the same two files, with the checkpoints the other way round.
+    status = start_command("s status")
+    _ = suspend_anywhere(status, 60, () => {
+      for tester in [ann, bo] { tester.signal(:kill) }
+      _ = start_claim("cy")
+      expect explored(2s) == ["cy 2 b"]
+      _ = start_claim("di")
+      expect explored(2s) == ["cy 2 b", "di 1 a"]
+    })
+
+    expect status.exit_code() == 0
+    expect status.stdout().count(" a\n") <= 1 and status.stdout().count(" b\n") <= 1
+  })
+}
+
+test "a suspended tester keeps its claim" {
+  with_shelf(["a", "b"], () => {
+    _ = run_command("s offer {sim} a b b b")
+    ann = start_claim("ann")
+    expect explored() == ["ann 1 a"]
+    ann.signal(:stop)
+    _ = tasks.sleep(24h)
+    expect explored() == ["ann 1 a"]
+    for _ in 0..3 {
+      expect run_command("s claim --tester 'sim \{}'").stdout == "b\n"
+    }
+
+    ann.signal(:kill)
+    expect explored().is_empty()
   })
 }
 

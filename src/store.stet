@@ -100,7 +100,7 @@ fn Store.read_if_there(self, file: Str) -> List<u8>? {
 }
 
 // Reads the records that have been added since the last time. That needs no lock.
-fn Store.catch_up(edit self) {
+pub fn Store.catch_up(edit self) {
   // The checksums are read first, since each is written after its record.
   listed = @read_if_there(checksums_file) else []
   expected = checksums.parse(listed.strip_prefix(@checksums) else listed)
@@ -161,14 +161,6 @@ fn Store.save_checksums(self) {
     // The shelf is new, or a power cut has garbled the last addition.
     @folder.save(checksums_file, @checksums)
   }
-}
-
-// Like `lock`, but lets other readers in, and works for a user who can't write to the shelf.
-pub fn Store.lock_to_read(edit self) -> io.File {
-  lock = @folder.open(lock_name)
-  lock.lock(shared: true)
-  @catch_up()
-  lock
 }
 
 pub data Offer { bytes: [u8], reached: [Text], parent: InputId?, tester: Str }

@@ -1,0 +1,91 @@
+#!/usr/bin/env python3
+"""Suspends real testers at random moments, and checks what the others can do meanwhile."""
+import fcntl
+import os
+import random
+import select
+import signal
+import subprocess
+import time
+from pathlib import Path
+
+PROGRAM = os.environ["PROGRAM"]
+ENV = {**os.environ, "TMPDIR": os.getcwd()}  # A killed tester leaves its scratch folder behind.
+PATIENCE = 30  # Seconds. A command that waits for a suspended tester would never end.
+started = []
+
+
+def shelf(*arguments):
+    command = [PROGRAM, "s", *arguments]
+    return subprocess.run(command, check=True, capture_output=True, timeout=PATIENCE).stdout
+
+
+def start(*arguments, **streams):
+    started.append(subprocess.Popen([PROGRAM, "s", *arguments], env=ENV, **streams))
+    return started[-1]
+
+
+def suspend(process):
+    process.send_signal(signal.SIGSTOP)
+    assert os.WIFSTOPPED(os.waitpid(process.pid, os.WUNTRACED)[1]), "a tester gave up"
+
+
+def is_shelf_locked():
+    with open("s/shelf.lock") as lock:
+        try:
+            fcntl.flock(lock, fcntl.LOCK_SH | fcntl.LOCK_NB)
+            return False
+        except BlockingIOError:
+            return True
+
+
+def suspend_with_lock(tester):
+    """Suspends the tester until that catches it with the lock, and tries the readers each time."""
+    for _ in range(1000):
+        time.sleep(random.uniform(0, 0.02))
+        suspend(tester)
+        for reader in ["status", "checkpoints", "history", "check"]:
+            shelf(reader)
+        if is_shelf_locked():
+            return
+        tester.send_signal(signal.SIGCONT)
+    raise AssertionError("the tester was never caught with the lock")
+
+
+def offer_behind(tester, name):
+    """Starts an offer of a new checkpoint, which has to wait for the suspended tester."""
+    suspend_with_lock(tester)
+    Path(name).write_text(name)
+    offer = start("offer", "--run", "cat", name, stdout=subprocess.PIPE, stderr=subprocess.PIPE)
+    time.sleep(0.3)
+    assert offer.poll() is None and name.encode() not in shelf("checkpoints")
+    return offer
+
+
+def expect_admitted(offer):
+    assert b"admitted" in offer.communicate(timeout=PATIENCE)[0] and offer.returncode == 0
+
+
+shelf("init")
+try:
+    options = ["--run", "cat", "--turn", "2", "--for", "5m"]
+    tester = start("explore", *options, stdout=subprocess.DEVNULL)
+    for _ in range(10):
+        suspend_with_lock(tester)
+        tester.send_signal(signal.SIGCONT)
+
+    offer = offer_behind(tester, "after-resuming")
+    tester.send_signal(signal.SIGCONT)
+    expect_admitted(offer)
+
+    offer = offer_behind(tester, "after-killing")
+    assert select.select([offer.stderr], [], [], PATIENCE)[0], "the offer waited in silence"
+    assert b"waiting for the lock on s/shelf.lock" in offer.stderr.readline()
+    tester.kill()
+    expect_admitted(offer)
+    assert b"nobody is exploring" in shelf("status")
+    shelf("check", "--run", "cat")
+finally:
+    for process in started:
+        process.kill()
+        process.wait()
