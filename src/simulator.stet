@@ -2,6 +2,9 @@
 import exec
 import ./command { CannotRun, CommandLine }
 
+// Stopping a command that has run out of time takes less than this.
+const time_to_stop = 2s
+
 // `scratch_file` holds the input of the current run.
 pub data Simulator { command: CommandLine, timeout: Duration, scratch_file: Path }
 
@@ -24,6 +27,15 @@ pub fn Failure.label(self) -> Text {
 
 // Fails if the command can't be started, or if this task is canceled.
 pub fn Simulator.run(self, input: [u8]) -> Outcome {
+  started = Clock.monotonic()
+  outcome = @run_once(input)
+
+  // If the time limit passed unnoticed, this process was suspended, and the input isn't to blame.
+  was_suspended = Clock.monotonic() - started > @timeout + time_to_stop
+  if outcome is :failed(_, _) and was_suspended { @run_once(input) } else { outcome }
+}
+
+fn Simulator.run_once(self, input: [u8]) -> Outcome {
   (line, start) = @command.prepare(@scratch_file, input)
   var listing = Listing {}
   result = exec.run_streaming(

@@ -28,8 +28,10 @@ test "nothing that a failed run listed counts" {
   expect run_script(script) == :failed(:exited(3), errors: "oops")
 }
 
-test "a run that hangs is stopped" {
-  expect run_script(Script { steps: [:stdout("a\n"), :sleep(1h)] }) is :failed(:timed_out, _)
+test "a run that hangs is stopped, and isn't tried again" {
+  script = Script { steps: [:stdout("a\n"), :sleep(1h)], ignores_signals: each(false, true) }
+  expect run_script(script) is :failed(:timed_out, _)
+  expect Exec.calls.size == 1
 }
 
 test "a command that can't start isn't the input's fault" {
