@@ -58,6 +58,13 @@ pub spec fn is_gain(shelf: Shelf, name: Str, size: Int) -> Bool {
   size < size_of(shelf, known.holder)
 }
 
+// So a tester can turn an input down by an old view of the shelf, without taking the lock.
+pub proof fn no_gain_appears_later(earlier: Shelf, later: Shelf, name: Text, size: Int) {
+  require only_improves(earlier, later)
+
+  claim if is_gain(later, name, size) { is_gain(earlier, name, size) }
+}
+
 pub fn Shelf.new() -> Shelf { Shelf {} }
 
 pub fn Shelf.next_id(self) -> InputId { @inputs.size + 1 }

@@ -179,8 +179,25 @@ pub fn Store.offer(edit self, offer: Offer) -> InputId? {
   claim before Store.save_input(_, _, bytes) { bytes == offer.bytes }
   claim before Store.save_record(_, _, record) {
     record.input.size == offer.bytes.size
+      and record.input.sha256 == fingerprint(offer.bytes)
       and record.input.parent == offer.parent
       and every name in record.gained { offer.reached.has(name) }
+  }
+
+  // No gain is left out of the record, and an offer is only turned down if it has none.
+  claim before Store.save_record(store, _, record) {
+    every name in offer.reached {
+      if is_gain(store.shelf, name, offer.bytes.size) { record.gained.has(name) }
+    }
+  }
+
+  claim if succeeds {
+    if result is some(id) {
+      Store.save_record(id: id) returned _
+    } else {
+      Store.save_input never called
+        and every name in offer.reached { not is_gain(@shelf, name, offer.bytes.size) }
+    }
   }
 
   _lock = @lock()

@@ -1,6 +1,6 @@
 // One tester: it runs inputs through the simulator, and offers the useful ones to the shelf.
 import ./claims { Held }
-import ./shelf { InputId }
+import ./shelf { InputId, is_gain }
 import ./simulator { Failure, Simulator }
 import ./store { Offer, Store }
 import ./tallies
@@ -36,6 +36,21 @@ pub fn Tester.try_input(edit self, bytes: [u8], parent: InputId?) -> Verdict {
   claim before Store.offer(_, offer) { offer.bytes == bytes and offer.parent == parent }
   claim if succeeds and result is :admitted(id) { Store.offer returned some(id) }
 
+  // It's offered with just the checkpoints that two runs of it both listed.
+  claim before Simulator.run(_, input) { input == bytes }
+  claim before Store.offer(_, offer) {
+    Simulator.run.calls.size == 2
+      and not has_failed_run()
+      and every name: Text { offer.reached.has(name) == is_always_listed(name) }
+  }
+
+  // It's only held back if a run failed, or if those gain nothing.
+  claim if succeeds and Store.offer never called and not has_failed_run() {
+    every name: Text {
+      if is_always_listed(name) { not is_gain(@store.shelf, name, bytes.size) }
+    }
+  }
+
   reached = match @simulator.run(bytes) {
     :reached(names) => names
     :failed(failure, errors) => return :failed(failure, errors)
@@ -56,6 +71,12 @@ pub fn Tester.try_input(edit self, bytes: [u8], parent: InputId?) -> Verdict {
   if @store.shelf.gains(bytes.size, repeated).is_empty() { return :not_repeated }
   id = @store.offer(Offer { bytes, reached: repeated, parent, tester: @name })
   :admitted(id else return :nothing_gained)
+}
+
+spec fn has_failed_run() -> Bool { Simulator.run returned :failed(_, _) }
+
+spec fn is_always_listed(name: Text) -> Bool {
+  every Simulator.run(_, _) returned outcome { outcome is :reached(names) and names.has(name) }
 }
 
 // Adds this tester's latest runs to the counts that all the testers share.
