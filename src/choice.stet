@@ -30,6 +30,15 @@ pub fn choose(shelf: Shelf, tallies: Tallies, claimed: [Text]) -> Text? {
     }
   }
 
+  // Nor has any that's unclaimed if every input is busy, or any at all if the choice is shared.
+  claim if result is some(name) and is_busy(shelf, claimed, shelf.checkpoints[name].holder) {
+    every other_name, other in shelf.checkpoints {
+      if claimed.has(name) or not claimed.has(other_name) {
+        attention(tallies, shelf.checkpoints[name]) <= attention(tallies, other)
+      }
+    }
+  }
+
   busy = claimed.filter_map(name => shelf.checkpoints.get(name)?.holder)
   least_attended(shelf, tallies, [], busy)
     else least_attended(shelf, tallies, claimed, [])
@@ -77,6 +86,9 @@ spec fn is_busy(shelf: Shelf, claimed: [Text], id: InputId) -> Bool {
 }
 
 fn attention(tallies: Tallies, checkpoint: Checkpoint) -> Int {
+  // The other claims are stated with this function, so it's held to the rule in NOTES.md.
+  claim result == tallies.of(checkpoint).runs + 100 * tallies.of(checkpoint).claims
+
   tally = tallies.of(checkpoint)
   tally.runs + runs_per_claim * tally.claims
 }

@@ -2,6 +2,7 @@
 // locked. The kernel drops the lock however the tester ends, so no claim needs a timeout.
 import io
 import json { Json }
+import ./checksums { fingerprint }
 import ./choice
 import ./shelf { InputId }
 import ./store { Problem, Store }
@@ -26,6 +27,20 @@ data Survey { live: Map<Text, Claim> = Map(), stale: List<Text> = [] }
 
 // Claims an input to vary. Returns none if the shelf is empty.
 pub fn acquire(edit store: Store, tester: Str) -> Held? {
+  // The choice is told of just the claims that were found, after the lock was taken.
+  claim before survey(_) { Store.lock returned _ }
+  claim before choice.choose(_, _, names) {
+    last survey returned found and names == found.live.values().map(other => other.checkpoint)
+  }
+
+  // The tester gets the chosen checkpoint, and the bytes that were admitted as its holder.
+  claim if succeeds and result is none { store.shelf.checkpoints.is_empty() }
+  claim if succeeds and result is some(held) {
+    choice.choose returned some(held.checkpoint)
+      and store.shelf.checkpoints.get(held.checkpoint)?.holder == held.input
+      and fingerprint(held.bytes) == store.shelf.input(held.input).sha256
+  }
+
   _lock = store.lock()
   Survey { live, stale } = survey(store)
   for file in stale { store.folder.remove(file, durable: false) }

@@ -34,6 +34,8 @@ pub type Shelf {
   claim every _, checkpoint in @checkpoints {
     checkpoint.first <= checkpoint.holder <= @inputs.size
   }
+  // No two checkpoints have the same number, so no two share a tally.
+  claim is_numbered(@checkpoints)
   // A parent is older than its child, so following parents always ends at a starting input.
   claim every index, input in @inputs {
     if input.parent is some(parent) { parent <= index }
@@ -47,6 +49,14 @@ spec fn only_improves(before: Shelf, after: Shelf) -> Bool {
       and now.first == was.first
       and now.number == was.number
       and size_of(after, now.holder) <= size_of(before, was.holder)
+  }
+}
+
+spec fn is_numbered(checkpoints: Map<Text, Checkpoint>) -> Bool {
+  every name, checkpoint in checkpoints {
+    checkpoint.number < checkpoints.size and every other_name, other in checkpoints {
+      if other.number == checkpoint.number { other_name == name }
+    }
   }
 }
 
@@ -128,10 +138,14 @@ pub fn Shelf.admit(edit self, take input: Input, reached: [Text]) -> InputId {
 
 // Makes an input the holder of these checkpoints, and the first to reach any that are new.
 fn hand_over(edit checkpoints: Map<Text, Checkpoint>, names: [Text], id: InputId) {
+  proved require is_numbered(checkpoints)
+
   claim is_handed_over(old checkpoints, checkpoints, names, id)
+  claim is_numbered(checkpoints)
 
   for done, name in names {
     invariant is_handed_over(old checkpoints, checkpoints, names[..done], id)
+    invariant is_numbered(checkpoints)
 
     fresh = Checkpoint { number: checkpoints.size, first: id, holder: id }
     checkpoints.get_or_insert(name, fresh).holder = id

@@ -20,6 +20,12 @@ pub fn Tallies.of(self, checkpoint: Checkpoint) -> Tally {
 }
 
 pub fn Tallies.add(edit self, checkpoint: Checkpoint, more: Tally) {
+  claim @of(checkpoint).runs == old @of(checkpoint).runs + more.runs
+  claim @of(checkpoint).claims == old @of(checkpoint).claims + more.claims
+  claim every other: Checkpoint {
+    if other.number != checkpoint.number { @of(other) == (old self).of(other) }
+  }
+
   @by_number.grow_to(checkpoint.number + 1, Tally {})
   edit tally = @by_number[checkpoint.number]
   tally.runs += more.runs
