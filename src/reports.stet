@@ -6,8 +6,20 @@ import ./tallies { Tallies }
 
 // Returns an input's ancestors and the input itself, oldest first.
 pub fn lineage(shelf: Shelf, id: InputId) -> List<InputId> {
+  proved require shelf.has_input(id)
+
+  claim terminates
+  claim result.last() == id and shelf.input(result[0]).parent is none
+  claim every at in 1..result.size { shelf.input(result[at]).parent == result[at - 1] }
+
   var ids: List<InputId> = [id], oldest = id
   while shelf.input(oldest).parent is some(parent) {
+    invariant ids.first() == id
+      and ids.last() == oldest
+      and ids.all(known => shelf.has_input(known))
+    invariant every at in 1..ids.size { shelf.input(ids[at - 1]).parent == ids[at] }
+    decreases oldest
+
     ids.push(parent)
     oldest = parent
   }
