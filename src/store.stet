@@ -60,7 +60,10 @@ pub fn open_to_read(path: Path) -> Store { load(io.Folder.open_to_read(path)) }
 pub fn open_to_edit(path: Path) -> Store {
   var store = load(io.Folder.open_to_edit(path))
   _lock = store.lock()
-  store.folder.sync_all([checksums_file, ""])
+
+  // A writer may have been killed before the checksums, or their file's name, were durable.
+  store.folder.sync(checksums_file)
+  store.folder.sync()
   store.remove_unkept()
   store
 }
