@@ -6,7 +6,7 @@ import sim as simulation
 import tasks
 import server/scenarios {
   CommandResult, HostProcess, start_command, check_all_or_nothing, check_concurrent, power_loss,
-  read_file, read_file_bytes, run_command, write_file,
+  read_file, read_file_bytes, remove_file, run_command, write_file,
 }
 import ./variation
 
@@ -76,6 +76,24 @@ test "a checkpoint that's reached by luck doesn't push out the input that holds 
   })
 }
 
+test "an input whose second run fails isn't admitted" {
+  with_shelf(["x"], () => {
+    Exec.register("flaky", Script { code: 3, steps: [:stdout("a\n")] })
+    Exec.register_once("flaky", Script { steps: [:stdout("a\n")] })
+    expect run_command("s offer --run flaky x")
+      == CommandResult { exit_code: 1, stdout: "x: the command failed (exit-3)\n" }
+    expect collection().is_empty()
+  })
+}
+
+test "an offer stops at a file that it can't read, and keeps what it has admitted" {
+  with_shelf(["a", "b"], () => {
+    result = run_command("s offer {sim} a missing b")
+    expect result.exit_code == 1 and result.stdout == "a: admitted as 1\n"
+    expect collection() == ["a"]
+  })
+}
+
 test "the history goes back through inputs that have been replaced" {
   with_shelf(["ab--", "z", "abc", "a"], () => {
     _ = run_command("s offer {sim} ab-- z")
@@ -103,6 +121,30 @@ test "every tester's runs are counted, even those that gain nothing" {
 
     write_file("s/tallies", "junk")
     expect run_command("s checkpoints").stderr.contains("tallies can't be read, so delete it")
+  })
+}
+
+test "each turn's runs are counted once, a failed run isn't, and the counts can start again" {
+  with_shelf(["a", "a!"], () => {
+    _ = run_command("s offer {sim} a a!")
+    Exec.register("constant", Script { steps: [:stdout("a\n")] })
+    _ = run_command("s explore --run constant --runs 7 --turn 2 --seed 1")
+    expect run_command("s checkpoints").stdout.lines()[1].words().list()[..2] == ["8", "4"]
+
+    remove_file("s/tallies")
+    _ = run_command("s offer {sim} a")
+    expect run_command("s checkpoints").stdout.lines()[1].words().list()[..2] == ["1", "0"]
+  })
+}
+
+test "check goes on to an input that replaces another while it runs" {
+  with_shelf(["a", "b--", "b"], () => {
+    _ = run_command("s offer {sim} a b--")
+    Exec.register("newer", Script { steps: [:sleep(5s), :stdout("a\n")] })
+    check = start_command("s check --run newer")
+    _ = tasks.sleep(1s)
+    _ = run_command("s offer {sim} b")
+    expect check.wait_for_exit(1m) == 1 and check.stdout() == "input 3: didn't reach b\n"
   })
 }
 
@@ -239,6 +281,7 @@ fn suspend_anywhere(process: HostProcess, max_operations: Int, meanwhile: concur
 }
 
 test "readers answer wherever a tester is suspended, and other testers finish once it resumes" {
+  run_as_written()  // Shorter tests try these commands on damaged files.
   with_shelf(["a--", "b"], () => {
     _ = run_command("s offer {sim} a--")
     Exec.register("constant", Script { steps: [:stdout("a\n")] })
@@ -279,6 +322,18 @@ test "a suspended status holds up nobody, and doesn't show two testers on one ch
 
     expect status.exit_code() == 0
     expect status.stdout().count(" a\n") <= 1 and status.stdout().count(" b\n") <= 1
+  })
+}
+
+test "wherever a tester is killed, it leaves nothing in the way of the next claim" {
+  with_shelf(["a"], () => {
+    _ = run_command("s offer {sim} a")
+    Exec.register("quick", Script {})
+    ann = start_command("s claim --name ann --tester quick")
+    _ = suspend_anywhere(ann, 100, () => ann.signal(:kill))
+    expect explored().is_empty()
+    _ = start_claim("bo")
+    expect explored() == ["bo 1 a"]
   })
 }
 

@@ -22,6 +22,35 @@ test "an offer is judged by what other processes have added meanwhile" {
   expect reader.shelf == bo.shelf and open_to_read("s").shelf == bo.shelf
 }
 
+type Place = a | b | c
+type SmallSize = Size where it <= 4
+data Step { is_second_process: Bool, size: SmallSize, reached: List<Place> }
+type Steps = List<Step> where it.size <= 10
+
+test "the folder has just the earliest smallest input for each checkpoint" (steps: Steps) {
+  var processes = [new_store(), open_to_edit("s")], offered = List<(Step, Text)>()
+  for index, step in steps {
+    is_useful = step.reached.any(place => {
+      offered.all(((earlier, _)) => not earlier.reached.has(place) or step.size < earlier.size)
+    })
+
+    bytes = "{index}".repeat(step.size)
+    names: List<Text> = step.reached.map(place => "{place.name}")
+    id = processes[if step.is_second_process { 1 } else { 0 }].add(bytes, names)
+    expect (id is not none) == is_useful
+    offered.push((step, bytes))
+
+    var expected = Set<Text>()
+    for place in Place.all {
+      reaching = offered.filter(((other, _)) => other.reached.has(place))
+      if reaching.min_by(((other, _)) => other.size) is some((_, best)) { expected.add(best) }
+    }
+
+    kept = io.list_names("s/inputs").map(name => io.read_text("s/inputs/{name}"))
+    expect Set.of(kept) == expected
+  }
+}
+
 test "an unknown parent leaves nothing behind" {
   var store = new_store()
   expect store.add("x", ["a"], 1) fails Refusal.unknown_parent
@@ -119,6 +148,17 @@ test "checksums that are lost, cut short or garbled are made again by the next w
   if each(false, true) { io.remove("s/records.sha256") }
   expect open_to_read("s").shelf == store.shelf
   if each(false, true) { _ = open_to_edit("s") } else { _ = store.lock() }
+  expect io.read("s/records.sha256") == whole
+}
+
+test "the next writer makes the checksums durable, if the last was killed before it had" {
+  var store = new_store()
+  _ = store.add("x", ["a"])
+  whole = io.read("s/records.sha256")
+  io.remove("s/records.sha256")
+  io.save("s/records.sha256", whole, durable: false)
+  _ = open_to_edit("s")
+  Disk.restart(each(0..10))
   expect io.read("s/records.sha256") == whole
 }
 

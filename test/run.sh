@@ -98,3 +98,15 @@ sed 's/"size":5/"size":1/' record > damaged/records/000002.json
 expect_damage "records/000002.json doesn't match its checksum"
 cp record damaged/records/000002.json
 expect_exit 0 "$PROGRAM" damaged check --run cat
+
+# No link inside a shelf is followed, so one that's planted there can't expose or change a file.
+for file in inputs/000001 records/000001.json records.sha256 tallies shelf.lock; do
+  rm -rf planted
+  cp -a damaged planted
+  mv "planted/$file" outside
+  cp outside before
+  ln -s "$PWD/outside" "planted/$file"
+  expect_exit 1 "$PROGRAM" planted claim --tester cat
+  expect_text err link
+  cmp before outside
+done

@@ -7,11 +7,12 @@ import random
 import signal
 import subprocess
 import time
+from hashlib import sha256
 from pathlib import Path
 
 PROGRAM = os.environ["PROGRAM"]
 SIMULATOR = "cat"  # So an input is its own list of checkpoints, and there's always a new one.
-SECONDS = 8
+SECONDS = 11
 ENV = {**os.environ, "TMPDIR": os.getcwd()}  # A killed tester leaves its scratch folder behind.
 
 
@@ -52,7 +53,7 @@ shelf("offer", "--run", SIMULATOR, "seed")
 
 testers = [start_tester() for _ in range(6)]
 try:
-    sizes, deadline = {}, time.monotonic() + SECONDS
+    sizes, history, deadline = {}, {}, time.monotonic() + SECONDS
     while time.monotonic() < deadline:
         time.sleep(0.1)
         victim = testers.pop(random.randrange(len(testers)))
@@ -64,6 +65,13 @@ try:
         before, sizes = sizes, smallest_sizes(collection())
         for name, size in before.items():
             assert name in sizes and sizes[name] <= size, f"{name!r} was lost or grew"
+
+        # Readers take no lock, and mustn't mistake a step that's under way for damage.
+        shelf("check")
+        shelf("status")
+        for file in Path("s/records").glob("[0-9]*.json"):
+            if file not in history:
+                history[file] = file.read_bytes()
 finally:
     for tester in testers:
         tester.terminate()
@@ -72,9 +80,12 @@ finally:
 assert all(code == -signal.SIGTERM for code in codes), codes
 assert "nobody is exploring" in shelf("status").stdout
 shelf("offer", "--run", SIMULATOR, "seed")  # Any writer clears away what the kills left.
+assert all(file.read_bytes() == saved for file, saved in history.items()), "a record was rewritten"
 
 # Replay the records by the spec's words.
 records = sorted(Path("s/records").glob("[0-9]*.json"))
+checksums = [f"{sha256(file.read_bytes()).hexdigest()}  records/{file.name}" for file in records]
+assert Path("s/records.sha256").read_text().splitlines() == checksums
 first, holder, size_of = {}, {}, {}
 for number, file in enumerate(records, 1):
     record = json.loads(file.read_text())
