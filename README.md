@@ -40,7 +40,7 @@ it fail isn't admitted, and `explore` keeps one example of each kind of failure 
 | `status` | Shows the totals, and who is exploring what |
 | `checkpoints` | Lists each checkpoint, rarest first, with the input that reached it *first* and its *holder*, the smallest |
 | `history [ID]` | Lists every input ever admitted, or those that led to ID, with how many checkpoints each *found* first and *holds* now |
-| `check [--run COMMAND]` | Checks the collection's files, and that each still reaches what it holds |
+| `check [--run COMMAND]` | Checks the records and the collection's files, and that each input still reaches what it holds |
 
 A tester of your own gets its input as the simulator does, with the input's id in `SHELF_PARENT`
 and the checkpoint in `SHELF_CHECKPOINT`. This one makes a single variation:
@@ -60,20 +60,45 @@ These are about the shelf as its records describe it:
 - An input whose parent, if it has one, is on record is admitted exactly when it adds a checkpoint
   or reaches one with fewer bytes. It then takes over just those checkpoints.
 - The inputs to keep are exactly those that hold a checkpoint.
-- Earlier history never changes, and a parent is always older than its child.
+- No admission makes an input that would have gained nothing useful again, so a tester's old view of
+  the shelf can't make it turn a good one down.
+- Earlier history never changes, and a parent is always older than its child. The inputs that
+  `history ID` works out are ID's chain of parents, all the way to a starting input.
 - Given the list of current claims, a checkpoint is shared only if all are claimed, and an input
-  only if all are busy. No checkpoint whose input is free has had less attention than the one that's
-  chosen.
+  only if all are busy. Among those that this leaves, none has had less attention than the one that's
+  chosen. Attention is a checkpoint's own count of runs, plus 100 for each claim.
 
-And these are about an offer's steps on disk. It takes the lock, saves the input, and saves a record
-that has the input's true size and parent and lists only checkpoints that it gained. Only then does
-it remove inputs, and never one that holds a checkpoint in the records that it has read.
+And these are about the steps of one process, whatever the disk and the simulator answer:
+
+- The parent that `explore` names is the input that it has just varied: the one that it claimed, or
+  one that was admitted during that turn. It names none only if it varied the empty input.
+- An input is offered with its own bytes and parent, after two good runs, and with just the
+  checkpoints that both listed. It's held back only if a run failed, or those gain nothing.
+- An offer takes the lock, saves the input, and saves a record that has the input's true size, hash
+  and parent and lists exactly the checkpoints that it gained. It admits nothing if there are none.
+  Only after it has then saved the checksums does it remove inputs, and never one that holds
+  a checkpoint in the records that it has read.
+- A tester takes the lock, looks for other claims, and chooses by those that it found. It gets the
+  chosen checkpoint's smallest input, with bytes that have the hash on record.
+
+These proofs stop at the calls that lock, read and save. They say that the lock was taken, and not
+that it's still held, or what reaches the disk.
+
+## What's checked at run time
+
+Each record that's read is checked against the rules and against its checksum in records.sha256,
+and each input that's read against its record's hash and size. A failure is reported as damage.
+That's meant for accidents, and won't stop someone who edits the checksums too.
 
 ## What's only tested
 
-That the lock and those steps keep the rules when testers run at once, are killed or lose power is
-tested, by simulated faults and by real testers that are killed at random. So are reading the
-simulator's output, writing and reading records, finding the current claims, working out attention
-from the counts of runs and claims, making variations and printing reports. The largest shelf tested
-has 100,000 checkpoints and over 1,000 inputs. Each record is checked against the rules whenever
-it's read, and so is each input against its hash.
+- That the lock and those steps keep the rules when testers run at once, are killed or lose power.
+  That's tested by simulated faults, and by real testers that are killed at random.
+- That a claim lasts for the whole of a turn or of your tester's run, and ends with its process.
+- That `status` and the other readers answer while a tester is suspended, and that writers go on
+  once it's resumed or killed. A tester that's suspended while it has the lock does make them wait.
+- That a lost or edited record is noticed, and that every replaced input is removed.
+- Reading the simulator's output, writing and reading records, finding the current claims, counting
+  runs and claims, breaking ties in attention, making variations and printing reports.
+
+The largest shelf tested has 100,000 checkpoints and over 1,000 inputs.
