@@ -65,8 +65,8 @@ These are about the shelf as its records describe it:
 - Earlier history never changes, and a parent is always older than its child. The inputs that
   `history ID` works out are ID's chain of parents, all the way to a starting input.
 - Given the list of current claims, a checkpoint is shared only if all are claimed, and an input
-  only if all are busy. Among those that this leaves, none has had less attention than the one that's
-  chosen. Attention is a checkpoint's own count of runs, plus 100 for each claim.
+  only if all are busy. Among those that this leaves, none has had less attention than the one
+  that's chosen. Attention is a checkpoint's own count of runs, plus 100 for each claim.
 
 And these are about the steps of one process, whatever the disk and the simulator answer:
 
