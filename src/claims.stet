@@ -35,9 +35,9 @@ pub fn acquire(edit store: Store, tester: Str) -> Held? {
 
   // The tester gets the chosen checkpoint, and the bytes that were admitted as its holder.
   claim if succeeds and result is none { store.shelf.checkpoints.is_empty() }
+  claim if succeeds and result is some(held) { choice.choose returned some(held.checkpoint) }
   claim if succeeds and result is some(held) {
-    choice.choose returned some(held.checkpoint)
-      and store.shelf.checkpoints.get(held.checkpoint)?.holder == held.input
+    store.shelf.checkpoints.get(held.checkpoint)?.holder == held.input
       and fingerprint(held.bytes) == store.shelf.input(held.input).sha256
   }
 

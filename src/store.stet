@@ -266,6 +266,7 @@ fn Store.remove_input(self, id: InputId) {
 
 // Returns the bytes of an admitted input, or none if another process has replaced and removed it.
 pub fn Store.read_input(edit self, id: InputId) -> List<u8>? {
+  claim if succeeds and result is not none { identical(@shelf, old @shelf) }
   claim if succeeds and result is some(bytes) {
     bytes.size == @shelf.input(id).size and fingerprint(bytes) == @shelf.input(id).sha256
   }
