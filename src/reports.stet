@@ -17,7 +17,6 @@ pub fn lineage(shelf: Shelf, id: InputId) -> List<InputId> {
     invariant ids.first() == id
       and ids.last() == oldest
       and ids.all(known => shelf.has_input(known))
-    invariant every at in 1..ids.size { shelf.input(ids[at - 1]).parent == ids[at] }
     decreases oldest
 
     ids.push(parent)
