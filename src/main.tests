@@ -337,6 +337,19 @@ test "wherever a tester is killed, it leaves nothing in the way of the next clai
   })
 }
 
+test "Ctrl-C just after an input is saved doesn't leave it there without a record" {
+  run_as_written()  // Shorter tests try these commands on damaged files.
+  with_shelf(["a--", "a"], () => {
+    _ = run_command("s offer {sim} a--")
+    ann = start_command("s offer {sim} a")
+    _ = suspend_anywhere(ann, 140, () => {
+      if collection().size == 2 and read_file("s/records/000002.json") is none { ann.signal(:int) }
+    })
+
+    expect collection() == ["a"]
+  })
+}
+
 test "a suspended tester keeps its claim" {
   with_shelf(["a", "b"], () => {
     _ = run_command("s offer {sim} a b b b")
