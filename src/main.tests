@@ -4,9 +4,10 @@ import io
 import random
 import sim as simulation
 import tasks
+import unix
 import server/scenarios {
-  CommandResult, HostProcess, start_command, check_all_or_nothing, check_concurrent, power_loss,
-  read_file, read_file_bytes, remove_file, run_command, write_file,
+  CommandResult, HostProcess, main_host, start_command, check_all_or_nothing, check_concurrent,
+  power_loss, read_file, read_file_bytes, remove_file, run_command, write_file,
 }
 import ./variation
 
@@ -347,6 +348,38 @@ test "Ctrl-C just after an input is saved doesn't leave it there without a recor
     })
 
     expect collection() == ["a"]
+  })
+}
+
+// Returns the names of the files that the history says make up the collection.
+fn files_on_record() -> List<Text> {
+  rows = run_command("s history").stdout.lines()
+  rows[1..].filter_map(row => {
+    columns = row.words().list()
+    if columns[4] == "replaced" { none } else { columns[0].pad_start(6, '0') }
+  })
+}
+
+fn files_in_inputs() -> List<Text> {
+  main_host().run_function(() => io.list_names("s/inputs") catch e { panic("{e}") })
+}
+
+test "wherever a tester is asked to stop, it leaves just the collection, and counts it right" {
+  run_as_written()  // Shorter tests try these commands on damaged files.
+  (command, signal) = each(
+    ("offer --run constant a", unix.SignalKind.term),
+    ("explore --run constant --runs 1 --seed 3", unix.SignalKind.int),
+  )
+
+  with_shelf(["a--", "a"], () => {
+    _ = run_command("s offer {sim} a--")
+    Exec.register("constant", Script { steps: [:stdout("a\n")] })
+    ann = start_command("s {command} --timeout 1h")
+    _ = suspend_anywhere(ann, 160, () => ann.signal(signal))
+    expect files_in_inputs() == files_on_record()
+    if ann.stdout().contains("with seed") {
+      expect ann.stdout().contains(": {family_tree().size - 1} admitted")
+    }
   })
 }
 
