@@ -49,6 +49,8 @@ The spec is a short brief. These are the readings that the program takes.
 - On an empty shelf, `explore` varies the empty input, and `claim` fails.
 - A replaced input's bytes are deleted, and its record stays. A crash can leave an extra file in
   inputs/, which the next `offer`, `explore` or `claim` removes.
+- At Ctrl-C, SIGTERM or SIGHUP, a tester finishes the admission that it has begun, if that takes
+  under 5 s. A second Ctrl-C counts as a crash.
 - A shelf whose records or inputs are found missing or edited is reported as damaged, and isn't
   repaired. Restore the file, or offer its inputs to a new shelf.
 - A record is known to be missing or edited by its line in `records.sha256`, which is written before

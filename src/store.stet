@@ -217,11 +217,17 @@ pub fn Store.offer(edit self, offer: Offer) -> InputId? {
     sha256: fingerprint(offer.bytes),
   }
 
-  @save_input(id, offer.bytes)
-  @save_record(id, Record { input, gained })
-  @catch_up()
-  @save_checksums()
-  @remove_unkept()
+  record = Record { input, gained }
+
+  // Ctrl-C is the usual way to stop, and no other writer may come to finish these steps.
+  as_cleanup(() => {
+    @save_input(id, offer.bytes)
+    @save_record(id, record)
+    @catch_up()
+    @save_checksums()
+    @remove_unkept()
+  })
+
   id
 }
 
