@@ -383,6 +383,20 @@ test "wherever a tester is asked to stop, it leaves just the collection, and cou
   })
 }
 
+test "the half-saved input of a killed tester is removed by an offer that admits nothing" {
+  run_as_written()  // Shorter tests try these commands on damaged files.
+  with_shelf(["a--", "a"], () => {
+    _ = run_command("s offer {sim} a--")
+    ann = start_command("s offer {sim} a")
+    _ = suspend_anywhere(ann, 140, () => {
+      if files_in_inputs().any(name => name.starts_with(".")) { ann.signal(:kill) }
+    })
+
+    expect run_command("s offer {sim} a--").stdout == "a--: nothing gained\n"
+    expect files_in_inputs().size == 1
+  })
+}
+
 test "a suspended tester keeps its claim" {
   with_shelf(["a", "b"], () => {
     _ = run_command("s offer {sim} a b b b")
