@@ -397,6 +397,19 @@ test "the half-saved input of a killed tester is removed by an offer that admits
   })
 }
 
+test "wherever a tester is killed, the next writer leaves just the collection" {
+  run_as_written()  // Shorter tests try these commands on damaged files.
+  writer = each("offer --run quick a", "explore --run quick --runs 1", "claim --tester quick")
+  with_shelf(["a--", "a"], () => {
+    _ = run_command("s offer {sim} a--")
+    Exec.register("quick", Script {})
+    ann = start_command("s offer {sim} a")
+    _ = suspend_anywhere(ann, 140, () => ann.signal(:kill))
+    expect run_command("s {writer}").exit_code == 0
+    expect files_in_inputs() == files_on_record()
+  })
+}
+
 test "a suspended tester keeps its claim" {
   with_shelf(["a", "b"], () => {
     _ = run_command("s offer {sim} a b b b")
