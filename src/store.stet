@@ -10,6 +10,7 @@
 // Saving a record is the one step that admits an input. The input's file is saved before that. The
 // record's checksum is added after, and only then are the files that it replaces removed. So a
 // crash can only leave too many inputs, or too few checksums.
+import file_trees
 import io
 import json { Json }
 import ./checksums { fingerprint }
@@ -242,10 +243,11 @@ fn Store.save_record(self, id: InputId, record: Record) {
   @folder.save_new(record_file(id), "{json.encode(record)}\n")
 }
 
-// Removes the inputs that have been replaced, and one whose record was never saved. The caller
-// holds the lock. If the files and the records disagree in any other way, nothing is removed.
+// Removes the inputs that have been replaced, and one that was never admitted or is half saved. The
+// caller holds the lock. If the files and the records disagree in any other way, none is removed.
 fn Store.remove_unkept(self) {
-  present = Set.of(@folder.list_names("inputs").filter_map(parse_id))
+  names = @folder.list_names("inputs")
+  present = Set.of(names.filter_map(parse_id))
   kept = @shelf.kept()
   for id in kept {
     if not present.has(id) { fail Problem.damaged(input_file(id), "is missing") }
@@ -259,6 +261,8 @@ fn Store.remove_unkept(self) {
     if not kept.has(id) { @remove_input(id) }
   }
 
+  for name in names { @remove_if_unfinished(name) }
+
   // This also covers the removals of a process that was stopped before it got here.
   @folder.sync("inputs")
 }
@@ -268,6 +272,10 @@ fn Store.remove_input(self, id: InputId) {
   proved require every _, checkpoint in @shelf.checkpoints { checkpoint.holder != id }
 
   @folder.remove(input_file(id), durable: false)
+}
+
+fn Store.remove_if_unfinished(self, name: Str) {
+  if file_trees.is_unfinished(name) { @folder.remove("inputs/{name}", durable: false) }
 }
 
 // Returns the bytes of an admitted input, or none if another process has replaced and removed it.

@@ -70,9 +70,9 @@ test "what a crash left is removed, and other people's files aren't" {
   var store = new_store()
   _ = store.add("xx", ["a"])
   _ = store.add("x", ["a"])
-  for name in ["000001", "000003", "1", "notes"] { io.save("s/inputs/{name}", "left") }
+  for name in ["000001", "000003", ".keep", "1", "notes"] { io.save("s/inputs/{name}", "left") }
   _ = open_to_edit("s")
-  expect io.list_names("s/inputs") == ["000002", "1", "notes"]
+  expect io.list_names("s/inputs") == [".keep", "000002", "1", "notes"]
 }
 
 table Damage   | file: Str             | contents: Str? | why: Literal {
