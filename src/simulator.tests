@@ -60,3 +60,10 @@ test "only ASCII spaces, tabs, returns and form feeds are trimmed" {
   listing.add([' ', '\t', '\r', 12, '\n', 11, '\n'])
   expect listing.finish() == ["{Char(11)}"]
 }
+
+test "a line that never ends isn't kept in memory, or taken for a name" {
+  var listing = Listing {}
+  for _ in 0..20 { listing.add(".".repeat(65_536)) }
+  expect listing.partial_line.size < 200_000
+  expect run_script(Script { steps: [:stdout(".".repeat(200_000))] }) is :failed(_, _)
+}
