@@ -5,6 +5,9 @@ import ./command { CannotRun, CommandLine }
 // Stopping a command that has run out of time takes less than this.
 const time_to_stop = 2s
 
+// A tester gets a checkpoint's name in a variable, and Linux allows each one just 128 KiB.
+const max_line_bytes = 131_000
+
 // `scratch_file` holds the input of the current run.
 pub data Simulator { command: CommandLine, timeout: Duration, scratch_file: Path }
 
@@ -66,6 +69,9 @@ fn failed(failure: Failure, result: exec.RunResult) -> Outcome {
 
 // Collects names as they arrive, so that a long trace of a few checkpoints takes little memory.
 type Listing { names: Set<Text> = Set(), partial_line: List<u8> = [], is_text: Bool = true }
+  // Whatever is printed, no line takes more memory than this, and every name fits in a variable.
+  claim @partial_line.size <= max_line_bytes
+  claim every name in @names { name.size <= max_line_bytes }
 
 fn Listing.add(edit self, chunk: [u8]) {
   (whole_lines, some(rest)) = chunk.cut_last('\n') else return @partial_line.extend(chunk)
