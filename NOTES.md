@@ -33,7 +33,8 @@ The spec is a short brief. These are the readings that the program takes.
 ## Other rules
 - A tie in size goes to the input that was admitted first. An empty input is allowed.
 - A checkpoint's name is trimmed of ASCII whitespace, and empty lines are skipped. A run fails if
-  its output isn't UTF-8 or has a NUL, or if it leaves a process running, which is then killed.
+  its output isn't UTF-8 or has a NUL or a line of over 131,000 bytes, since Linux couldn't pass
+  such a name to a tester. It also fails if it leaves a process running, which is then killed.
 - A checkpoint's *attention* is the runs that reached it, plus 100 for each time it was claimed.
   The one with the least is claimed next, and a tie goes to the oldest.
 - A claim is on a checkpoint, and outlasts the replacement of its input.

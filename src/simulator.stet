@@ -15,7 +15,7 @@ pub data Simulator { command: CommandLine, timeout: Duration, scratch_file: Path
 pub type Outcome = reached(List<Text>) | failed(Failure, errors: Text)
 
 // After any of these, the list may be incomplete, and its last name may be cut short.
-pub type Failure = exited(Int) | killed(Int) | timed_out | left_running | not_text
+pub type Failure = exited(Int) | killed(Int) | timed_out | left_running | not_text | line_too_long
 
 // Returns a name that's fit for a file.
 pub fn Failure.label(self) -> Text {
@@ -25,6 +25,7 @@ pub fn Failure.label(self) -> Text {
     :timed_out => "timeout"
     :left_running => "left-a-process-running"
     :not_text => "output-not-text"
+    :line_too_long => "line-too-long"
   }
 }
 
@@ -60,7 +61,7 @@ fn Simulator.run_once(self, input: [u8]) -> Outcome {
 
   if result.status is :killed(signal) { return failed(:killed(signal), result) }
   if result.code() != 0 { return failed(:exited(result.code()), result) }
-  :reached(listing.finish() else return failed(:not_text, result))
+  :reached(listing.finish() catch failure { return failed(failure, result) })
 }
 
 fn failed(failure: Failure, result: exec.RunResult) -> Outcome {
@@ -68,33 +69,42 @@ fn failed(failure: Failure, result: exec.RunResult) -> Outcome {
 }
 
 // Collects names as they arrive, so that a long trace of a few checkpoints takes little memory.
-type Listing { names: Set<Text> = Set(), partial_line: List<u8> = [], is_text: Bool = true }
+// After a `failure`, the rest is ignored.
+type Listing { names: Set<Text> = Set(), partial_line: List<u8> = [], failure: Failure? = none }
   // Whatever is printed, no line takes more memory than this, and every name fits in a variable.
   claim @partial_line.size <= max_line_bytes
   claim every name in @names { name.size <= max_line_bytes }
 
 fn Listing.add(edit self, chunk: [u8]) {
-  (whole_lines, some(rest)) = chunk.cut_last('\n') else return @partial_line.extend(chunk)
-  @partial_line.extend(whole_lines)
-  @end_line()
-  @partial_line.extend(rest)
+  for index, piece in chunk.split('\n') {
+    if index > 0 { @end_line() }
+    if @failure is not none { return }
+    if @partial_line.size + piece.size > max_line_bytes {
+      @failure = :line_too_long
+      return
+    }
+
+    @partial_line.extend(piece)
+  }
 }
 
 fn Listing.end_line(edit self) {
+  if @failure is not none { return }
+
   // A name with a NUL couldn't be passed to a tester in its environment.
   if @partial_line.utf8() is some(text) and not text.has(0) {
-    for line in text.split('\n') {
-      name = line.trim()
-      if not name.is_empty() { @names.add(name) }
-    }
+    name = text.trim()
+    if not name.is_empty() { @names.add(name) }
   } else {
-    @is_text = false
+    @failure = :not_text
   }
 
   @partial_line.clear()
 }
 
-fn Listing.finish(edit self) -> List<Text>? {
+// Fails with a Failure if the output wasn't a list of names.
+fn Listing.finish(edit self) -> List<Text> {
   @end_line()
-  if @is_text { @names.keys() } else { none }
+  if @failure is some(failure) { fail failure }
+  @names.keys()
 }

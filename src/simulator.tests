@@ -52,7 +52,7 @@ test "it doesn't matter where the output is cut into chunks" {
 test "output that isn't text is refused" {
   var listing = Listing {}
   listing.add(['a', '\n', each(0xff, 0), '\n', 'b'])
-  expect listing.finish() is none
+  expect listing.finish() fails :not_text
 }
 
 test "only ASCII spaces, tabs, returns and form feeds are trimmed" {
@@ -65,5 +65,17 @@ test "a line that never ends isn't kept in memory, or taken for a name" {
   var listing = Listing {}
   for _ in 0..20 { listing.add(".".repeat(65_536)) }
   expect listing.partial_line.size < 200_000
-  expect run_script(Script { steps: [:stdout(".".repeat(200_000))] }) is :failed(_, _)
+  expect run_script(Script { steps: [:stdout(".".repeat(200_000))] }) is :failed(:line_too_long, _)
+}
+
+test "the limit is on each line, wherever the output is cut" {
+  (size, ending) = (each(131_000, 131_001), each("", "\nb\n"))
+  output = "a\n{"é".repeat(65_500)}{".".repeat(size - 131_000)}{ending}"
+  var listing = Listing {}
+  for chunk in output.bytes.chunks(each(999, 65_536, 200_000)) { listing.add(chunk) }
+  if size == 131_000 {
+    expect listing.finish() == output.lines().map(line => "{line}")
+  } else {
+    expect listing.finish() fails :line_too_long
+  }
 }

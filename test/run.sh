@@ -73,6 +73,15 @@ expect_text out 'nobody is exploring'
 expect_exit 1 "$PROGRAM" s claim --tester 'sh -c "sleep 60 &"'
 expect_text err 'left a process running'
 
+# The longest name that's allowed can be passed to a tester.
+head -c 131000 /dev/zero | tr '\0' x > longest
+expect_exit 0 "$PROGRAM" long init
+expect_exit 1 "$PROGRAM" long offer --run 'cat {} {}' longest
+expect_text out line-too-long
+expect_exit 0 "$PROGRAM" long offer --run cat longest
+expect_exit 0 "$PROGRAM" long claim --tester 'sh -c "printf %s $SHELF_CHECKPOINT"'
+cmp longest out
+
 # An input may be a link that leads out of the temporary folder that this runs in.
 ln -s "$(realpath "$0")" linked
 expect_exit 0 "$PROGRAM" s offer --run true linked
