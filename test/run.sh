@@ -40,18 +40,22 @@ expect_exit 1 "$PROGRAM" s offer --run ./absent small
 expect_text err "can't run"
 [ "$(ls -A s/inputs)" = 000002 ]
 
-# This simulator suspends its tester, once, until long after the time limit. The input isn't blamed.
+# This simulator suspends its tester, once, until just after the time limit or long after it. The
+# input isn't blamed.
 cat > suspender <<'END'
-if mkdir suspended 2> /dev/null; then
+if mkdir "suspended-$1" 2> /dev/null; then
   kill -STOP "$(cat pid)"
-  sleep 5
+  sleep "$1"
   kill -CONT "$(cat pid)"
   sleep 60
 fi
 cat
 END
-expect_exit 0 sh -c 'echo $$ > pid; exec "$PROGRAM" s offer --run "sh suspender" --timeout 2s bulky'
-expect_text out 'nothing gained'
+for seconds in 2.5 5; do
+  expect_exit 0 sh -c 'echo $$ > pid; exec "$PROGRAM" "$@"' sh \
+    s offer --run "sh suspender $seconds" --timeout 2s bulky
+  expect_text out 'nothing gained'
+done
 
 expect_exit 0 "$PROGRAM" --help
 expect_text out usage
