@@ -427,6 +427,19 @@ test "a suspended tester keeps its claim" {
   })
 }
 
+test "however long a tester is suspended during a run, a good input is admitted" {
+  pause = each(1s, 8500ms, 9s, 9500ms, 10s, 11s, 12s, 1h)
+  with_shelf(["a"], () => {
+    Exec.register("steady", Script { steps: [:sleep(3s), :stdout("a\n")] })
+    ann = start_command("s offer --run steady --timeout 10s a")
+    _ = tasks.sleep(1s)
+    ann.signal(:stop)
+    _ = tasks.sleep(pause)
+    ann.signal(:cont)
+    expect ann.wait_for_exit(1m) == 0 and collection() == ["a"]
+  })
+}
+
 test "exploring finds new checkpoints, shrinks a bulky input and records the parents" {
   bulky = "----------a----------"
   with_shelf([], () => {
