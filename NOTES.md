@@ -40,8 +40,8 @@ The spec is a short brief. These are the readings that the program takes.
 - A claim is on a checkpoint, and outlasts the replacement of its input.
 - A suspended tester keeps its claim. If it has the shelf's lock just then, every `offer`, `explore`
   and `claim` waits until it's resumed or killed, even past `--for`, and says so after 10 s.
-- A run that fails more than 2 s after its `--timeout` is tried once more, since the tester was
-  probably suspended. A suspension that ends closer to the limit can still be reported as a timeout.
+- A run that fails is tried once more if its tester was suspended meanwhile. A pause with no signal,
+  as in a frozen cgroup, is only noticed if it ends over 2 s after the run's `--timeout`.
 - `status`, `checkpoints`, `history` and `check` never wait for a tester, or hold one up. `status`
   may leave out a claim that begins or ends while it looks.
 - Runs are added to the shared counts at the end of a turn or an `offer`, so a tester that's killed

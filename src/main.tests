@@ -440,6 +440,17 @@ test "however long a tester is suspended during a run, a good input is admitted"
   })
 }
 
+test "a long pause that comes with no signal isn't blamed on the input either" {
+  with_shelf(["a"], () => {
+    Exec.register("steady", Script { steps: [:stdout("a\n")] })
+    Exec.register_once("steady", Script { steps: [:sleep(2h)] })
+    ann = start_command("s offer --run steady a")
+    _ = tasks.sleep(1s)
+    main_host().pause(1h)
+    expect ann.wait_for_exit(3h) == 0 and collection() == ["a"]
+  })
+}
+
 test "exploring finds new checkpoints, shrinks a bulky input and records the parents" {
   bulky = "----------a----------"
   with_shelf([], () => {

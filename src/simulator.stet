@@ -1,5 +1,6 @@
 // Runs the supplied command on one input, and reads the checkpoints that it lists.
 import exec
+import sockets
 import ./command { CannotRun, CommandLine }
 
 // Stopping a command that has run out of time takes less than this.
@@ -32,10 +33,13 @@ pub fn Failure.label(self) -> Text {
 // Fails if the command can't be started, or if this task is canceled.
 pub fn Simulator.run(self, input: [u8]) -> Outcome {
   started = Clock.monotonic()
-  outcome = @run_once(input)
+  (outcome, was_resumed) = sockets.receive_signals([:cont], signals => {
+    (@run_once(input), signals.next(wait: 0s) is not none)
+  })
 
-  // If the time limit passed unnoticed, this process was suspended, and the input isn't to blame.
-  was_suspended = Clock.monotonic() - started > @timeout + time_to_stop
+  // The input isn't to blame if this process was suspended. A frozen cgroup or a paused machine
+  // sends no signal, and only shows as a time limit that passed unnoticed.
+  was_suspended = was_resumed or Clock.monotonic() - started > @timeout + time_to_stop
   if outcome is :failed(_, _) and was_suspended { @run_once(input) } else { outcome }
 }
 

@@ -1,10 +1,11 @@
 import exec { FakeExec, FakeStreams, Script, Scripts }
 import io
+import sockets { FakeSignals }
 import system { FakeDisk }
 import unix { FakeProcess }
 
 with Fs, Disk, FileInfo, FileControl = FakeDisk.new(), Process = FakeProcess.new()
-with Exec, Scripts = FakeExec.new(), Net = FakeStreams.new()
+with Exec, Scripts = FakeExec.new(), Net = FakeStreams.new(), Signals = FakeSignals.new()
 
 fn run_script(script: Script, line: Str = "sim") -> Outcome {
   Exec.register("sim", script)
