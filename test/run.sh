@@ -57,6 +57,13 @@ for seconds in 2.5 5; do
   expect_text out 'nothing gained'
 done
 
+# Output that can't be written is an ordinary failure.
+for command in check 'check --run true' 'explore --run true --runs 1' status checkpoints history \
+  'offer --run cat small'; do
+  expect_exit 1 sh -c '"$PROGRAM" "$@" > /dev/full' sh s $command
+  expect_text err 'the disk is full'
+done
+
 expect_exit 0 "$PROGRAM" --help
 expect_text out usage
 
