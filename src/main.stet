@@ -187,6 +187,9 @@ fn with_scratch_file<E>(work: fn(Path) -> u8 fails E) -> u8 {
 }
 
 fn run(shelf: Path, action: Action) -> u8 {
+  // A print that's lost ends the program with a code of its own. `io.write_stdout` fails instead.
+  claim never uses Console except [io.write_stdout]
+
   match action {
     :init => {
       store.create(shelf)
