@@ -1,4 +1,5 @@
 // Checks that the collection's files really are what the records say, while testers go on.
+import io
 import printf
 import ./shelf { InputId }
 import ./simulator { Simulator }
@@ -35,14 +36,14 @@ fn holdings_after(store: Store, last_checked: Int) -> Map<InputId, List<Text>> {
 fn reaches_all(simulator: Simulator, id: InputId, bytes: [u8], names: [Text]) -> Bool {
   match simulator.run(bytes) {
     :failed(failure, _) => {
-      Console.print("input {id}: the command failed ({failure.label()})")
+      io.write_stdout("input {id}: the command failed ({failure.label()})\n")
       false
     }
     :reached(listed) => {
       reached = Set.of(listed)
       missed = names.filter(name => not reached.has(name))
       for name in missed {
-        Console.print("input {id}: didn't reach {printf.replace_control_chars(name)}")
+        io.write_stdout("input {id}: didn't reach {printf.replace_control_chars(name)}\n")
       }
 
       missed.is_empty()

@@ -122,8 +122,8 @@ fn explore(shelf: Path, scratch_file: Path, options: ExploreOptions) -> u8 {
   explorer.run()
 
   runs = explorer.runs.with_noun("run", "runs")
-  Console.print("{runs} with seed {seed}: {explorer.admitted} admitted, {explorer.failed} failed")
-  Console.print(reports.summary(explorer.tester.store.shelf))
+  totals = "{runs} with seed {seed}: {explorer.admitted} admitted, {explorer.failed} failed"
+  as_cleanup(() => io.write_stdout("{totals}\n{reports.summary(explorer.tester.store.shelf)}\n"))
   if explorer.runs > 0 and explorer.failed == explorer.runs {
     io.report(1, "shelf: every run failed")
   } else {
@@ -178,7 +178,7 @@ fn check(shelf: Path, scratch_file: Path, options: CheckOptions) -> u8 {
   simulator =
     options.run.map(command => Simulator { command, timeout: options.timeout, scratch_file })
   if not audit.check(edit opened, simulator) { return 1 }
-  Console.print("ok: {reports.summary(opened.shelf)}")
+  io.write_stdout("ok: {reports.summary(opened.shelf)}\n")
   0
 }
 

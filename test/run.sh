@@ -57,13 +57,6 @@ for seconds in 2.5 5; do
   expect_text out 'nothing gained'
 done
 
-# Output that can't be written is an ordinary failure.
-for command in check 'check --run true' 'explore --run true --runs 1' status checkpoints history \
-  'offer --run cat small'; do
-  expect_exit 1 sh -c '"$PROGRAM" "$@" > /dev/full' sh s $command
-  expect_text err 'the disk is full'
-done
-
 expect_exit 0 "$PROGRAM" --help
 expect_text out usage
 
@@ -83,6 +76,13 @@ expect_exit 0 "$PROGRAM" s status
 expect_text out 'nobody is exploring'
 expect_exit 1 "$PROGRAM" s claim --tester 'sh -c "sleep 60 &"'
 expect_text err 'left a process running'
+
+# Output that can't be written is an ordinary failure.
+for command in check 'check --run true' 'explore --run true --runs 1' status checkpoints history \
+  'offer --run cat small'; do
+  expect_exit 1 sh -c '"$PROGRAM" "$@" > /dev/full' sh s $command
+  expect_text err 'the disk is full'
+done
 
 # The longest name that's allowed can be passed to a tester.
 head -c 131000 /dev/zero | tr '\0' x > longest
