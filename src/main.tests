@@ -528,6 +528,21 @@ test "one example of each kind of failure is kept, outside the collection" {
   })
 }
 
+fn remove_folder(name: Str) {
+  main_host().run_function(() => io.remove_tree("s/{name}") catch e { panic("{e}") })
+}
+
+test "clearing away failures/ doesn't stop an explorer, or lose the next example" {
+  with_shelf([], () => {
+    Exec.register("broken", Script { code: 4, steps: [:sleep(5s)] })
+    ann = start_command("s explore --run broken --runs 2 --seed 1")
+    _ = tasks.sleep(1s)
+    remove_folder("failures")
+    expect ann.wait_for_exit(1m) == 1 and ann.stdout().contains("2 runs with seed 1")
+    expect read_file_bytes("s/failures/exit-4") is not none
+  })
+}
+
 test "a time limit or a signal stops the exploring, and its runs are still counted" {
   is_signaled = each(false, true)
   with_shelf(["a"], () => {
