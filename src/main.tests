@@ -543,6 +543,35 @@ test "clearing away failures/ doesn't stop an explorer, or lose the next example
   })
 }
 
+test "every command answers the same on a shelf that has lost its empty folders" {
+  run_as_written()  // Shorter tests try these commands on damaged files.
+  is_seeded = each(false, true)
+  command = each(
+    "status",
+    "checkpoints",
+    "history",
+    "check",
+    "offer {sim} b",
+    "claim --tester 'sim \{}'",
+    "explore --run broken --runs 2 --seed 1",
+  )
+
+  with_shelf(["a", "b"], () => {
+    Exec.register("broken", Script { code: 4 })
+    _ = run_command("whole init")
+    for shelf in ["s", "whole"] {
+      if is_seeded { _ = run_command("{shelf} offer {sim} a") }
+    }
+
+    for name in ["claims", "failures"] { remove_folder(name) }
+    for name in ["records", "inputs"] {
+      if not is_seeded { remove_folder(name) }
+    }
+
+    expect run_command("s {command}") == run_command("whole {command}")
+  })
+}
+
 test "a time limit or a signal stops the exploring, and its runs are still counted" {
   is_signaled = each(false, true)
   with_shelf(["a"], () => {
