@@ -59,6 +59,8 @@ The spec is a short brief. These are the readings that the program takes.
   the next `offer`, `explore` or `claim` takes the records as they are, and adds it. While there's
   no such file, an input that has no record is reported as damage, and isn't removed.
 - `init` refuses a folder that has other files, and leaves an existing shelf as it is.
+- A shelf may lose its empty folders, as it does in git. failures/ can be removed to get new
+  examples, though one `explore` saves each kind of failure only once.
 - No link inside a shelf is followed. A shelf can't be changed through a link that leads out of the
   temporary folder, so name it by its real path there.
 - The exit code is 2 for a wrong command line, and 1 for any other failure. That includes an `offer`

@@ -76,7 +76,7 @@ pub fn current(store: Store) -> List<Claim> {
 // Unless the caller holds the store's lock, this may miss a claim that's made meanwhile.
 fn survey(store: Store) -> Survey {
   var found = Survey {}
-  for name in store.folder.list_names("claims") {
+  for name in store.names_in("claims") {
     if name.parse_digits(10) is none { continue }
     file = "claims/{name}"
     opened = store.folder.open(file) catch io.Error { reason: :missing, .. } { continue }

@@ -60,6 +60,7 @@ pub fn open_to_read(path: Path) -> Store { load(io.Folder.open_to_read(path)) }
 // Also clears away what a crash has left.
 pub fn open_to_edit(path: Path) -> Store {
   var store = load(io.Folder.open_to_edit(path))
+  for name in subfolders { store.folder.make_folders(name, durable: false) }  // It's synced below.
   _lock = store.lock()
 
   // A writer may have been killed before the checksums, or their file's name, were durable.
@@ -73,9 +74,9 @@ fn load(take folder: io.Folder) -> Store {
   if not folder.exists(lock_name) { fail Problem.not_a_shelf }
 
   // The listings come first, so that a file that's added meanwhile can't look like one after a gap.
-  listed = folder.list_names("records").filter_map(name => parse_id(try name.strip_suffix(".json")))
-  present = folder.list_names("inputs").filter_map(parse_id)
   var store = Store { folder, shelf: Shelf.new() }
+  listed = store.names_in("records").filter_map(name => parse_id(try name.strip_suffix(".json")))
+  present = store.names_in("inputs").filter_map(parse_id)
   store.catch_up()
 
   // The next input may be waiting for its record, or may have been left by a crash. But only the
@@ -101,6 +102,11 @@ fn parse_id(name: Str) -> InputId? {
 
 fn Store.read_if_there(self, file: Str) -> List<u8>? {
   @folder.read(file) catch io.Error { reason: :missing, .. } { none }
+}
+
+// A missing subfolder counts as empty, since git and some other tools don't keep empty ones.
+pub fn Store.names_in(self, subfolder: Str) -> List<Text> {
+  @folder.list_names(subfolder) catch io.Error { reason: :missing, .. } { [] }
 }
 
 // Reads the records that have been added since the last time. That needs no lock.
@@ -246,7 +252,7 @@ fn Store.save_record(self, id: InputId, record: Record) {
 // Removes the inputs that have been replaced, and one that was never admitted or is half saved. The
 // caller holds the lock. If the files and the records disagree in any other way, none is removed.
 fn Store.remove_unkept(self) {
-  names = @folder.list_names("inputs")
+  names = @names_in("inputs")
   present = Set.of(names.filter_map(parse_id))
   kept = @shelf.kept()
   for id in kept {
@@ -308,6 +314,7 @@ pub fn Store.read_input(edit self, id: InputId) -> List<u8>? {
 // file.
 pub fn Store.keep_failure(self, kind: Str, bytes: [u8]) -> Text {
   file = "failures/{kind}"
+  @folder.make_folders("failures")  // The user may have removed it, to get new examples.
 
   // If it's busy, another tester is saving one right now.
   @folder.save_new(file, bytes) catch io.Error { reason: :exists | :busy, .. } {}
