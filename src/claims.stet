@@ -41,6 +41,15 @@ pub fn acquire(edit store: Store, tester: Str) -> Held? {
       and fingerprint(held.bytes) == store.shelf.input(held.input).sha256
   }
 
+  // Another tester's claim is never removed, or replaced by this one.
+  claim before io.Folder.remove(_, file, _) {
+    file == draft or (last survey returned found and found.stale.has(file))
+  }
+
+  claim before io.Folder.rename(_, _, file, _, _) {
+    last survey returned found and not found.live.has(file)
+  }
+
   _lock = store.lock()
   Survey { live, stale } = survey(store)
   for file in stale { store.folder.remove(file, durable: false) }

@@ -190,6 +190,13 @@ fn run(shelf: Path, action: Action) -> u8 {
   // A print that's lost ends the program with a code of its own. `io.write_stdout` fails instead.
   claim never uses Console except [io.write_stdout]
 
+  // A removal anywhere else would get around the claim that no needed input is removed.
+  claim never uses io.Folder.remove except [
+    store.Store.remove_input,
+    store.Store.remove_if_unfinished,
+    claims.acquire,
+  ]
+
   match action {
     :init => {
       store.create(shelf)

@@ -204,6 +204,23 @@ test "claims go to the rarest free checkpoint, and end with their testers" {
   })
 }
 
+test "whichever tester ends, the next takes its place and leaves the other claims alone" {
+  ended = each(0..3)
+  with_shelf(["a", "b", "c"], () => {
+    _ = run_command("s offer {sim} a b c")
+    var testers = List<HostProcess>()
+    for _ in 0..3 {
+      testers.push(start_claim("ann"))
+      _ = tasks.sleep(1m)
+    }
+
+    testers[ended].signal(:kill)
+    expect explored().size == 2
+    _ = start_claim("ann")
+    expect explored() == ["ann 1 a", "ann 2 b", "ann 3 c"]
+  })
+}
+
 test "a claim on a checkpoint outlasts the replacement of its input" {
   with_shelf(["a--", "b", "a"], () => {
     _ = run_command("s offer {sim} a-- b")
