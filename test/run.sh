@@ -130,3 +130,12 @@ for file in inputs/000001 records/000001.json records.sha256 tallies shelf.lock;
   expect_text err link
   cmp before outside
 done
+
+# In a folder that's set up for a group, its members may change every file and folder.
+mkdir group
+chmod g+ws group
+umask 002
+expect_exit 0 "$PROGRAM" group init
+expect_exit 0 "$PROGRAM" group offer --run cat bulky small
+expect_exit 1 "$PROGRAM" group explore --run false --runs 1
+[ -z "$(find group ! -perm -g+rw -o -type d ! -perm -g+xs)" ]
