@@ -16,7 +16,13 @@ The spec is a short brief. These are the readings that the program takes.
 - **How compact is the collection?** It keeps the smallest known input for each checkpoint. That
   isn't always the fewest inputs that would cover them all.
 - **What if a tester is suspended while it's changing the shelf?** Other writers wait for it, since
-  taking the lock from a process that may wake up could break rules 1 and 2.
+  taking the lock from a process that may wake up could break rules 1 and 2. A tester of
+  demo/fifo has the lock about 6% of the time. Instead, writers could give up after a time limit,
+  or at the end of `--for`, and lose what they had to offer. Or Ctrl-Z could be put off until the
+  lock is released, which wouldn't help with SIGSTOP.
+- **How many checkpoints may one run list?** Any number. So a simulator that's stuck printing new
+  names fills its tester's memory until `--timeout`, at up to about 200 MB a second. A limit would
+  stop that, and would also refuse a real design that has more.
 
 ## Rules that must always hold
 1. A checkpoint that the shelf has covered stays covered by an input that's there, even if testers
@@ -48,8 +54,8 @@ The spec is a short brief. These are the readings that the program takes.
   loses its latest, as does an `offer` that stops early. The second run of a promising input isn't
   counted, and nor is a failed run. Deleting the file `tallies` starts the counts again.
 - On an empty shelf, `explore` varies the empty input, and `claim` fails.
-- A replaced input's bytes are deleted, and its record stays. A crash can leave an extra file in
-  inputs/, which the next `offer`, `explore` or `claim` removes.
+- A replaced input's bytes are deleted, and its record stays. A crash or a failed write can leave
+  an extra file in inputs/, which the next `offer`, `explore` or `claim` removes.
 - At Ctrl-C, SIGTERM or SIGHUP, a tester finishes the admission that it has begun, if that takes
   under 5 s. A second Ctrl-C counts as a crash.
 - A shelf whose records or inputs are found missing or edited is reported as damaged, and isn't
@@ -58,7 +64,7 @@ The spec is a short brief. These are the readings that the program takes.
   the admission is reported. If a crash or an older release left a line out, or the file is deleted,
   the next `offer`, `explore` or `claim` takes the records as they are, and adds it. While there's
   no such file, an input that has no record is reported as damage, and isn't removed.
-- `init` refuses a folder that has other files, and leaves an existing shelf as it is.
+- `init` refuses a folder that has other files, and leaves an existing shelf's files as they are.
 - A shelf may lose its empty folders, as it does in git. failures/ can be removed to get new
   examples, though one `explore` saves each kind of failure only once.
 - No link inside a shelf is followed. A shelf can't be changed through a link that leads out of the

@@ -49,7 +49,8 @@ and the checkpoint in `SHELF_CHECKPOINT`. This one makes a single variation:
       out/shelf pool offer --run demo/fifo --parent $SHELF_PARENT mine"'
 
 For several users, give the folder to their group with `chmod g+ws` before `init`, and have them
-all use `umask 002`. That, and sharing it over NFS, haven't been tested.
+all use `umask 002`. The modes that this gives the files are tested, but a real second user isn't,
+and nor is sharing over NFS.
 
 ## What's proved
 
@@ -79,7 +80,10 @@ And these are about the steps of one process, whatever the disk and the simulato
   Only after it has then saved the checksums does it remove inputs, and never one that holds
   a checkpoint in the records that it has read.
 - A tester takes the lock, looks for other claims, and chooses by those that it found. It gets the
-  chosen checkpoint's smallest input, with bytes that have the hash on record.
+  chosen checkpoint's smallest input, with bytes that have the hash on record. It removes only the
+  claims that it found to have ended, and doesn't take the file of one that it found to be held.
+- While a simulator's output is read, no more than 131,000 bytes of a line are kept, and no name is
+  longer than that. The number of different names has no limit.
 
 These proofs stop at the calls that lock, read and save. They say that the lock was taken, and not
 that it's still held, or what reaches the disk.
@@ -94,9 +98,12 @@ That's meant for accidents, and won't stop someone who edits the checksums too.
 
 - That the lock and those steps keep the rules when testers run at once, are killed or lose power.
   That's tested by simulated faults, and by real testers that are killed at random.
+- That Ctrl-C or SIGTERM leaves just the collection in inputs/, and that the next writer clears away
+  what a kill has left there.
 - That a claim lasts for the whole of a turn or of your tester's run, and ends with its process.
 - That `status` and the other readers answer while a tester is suspended, and that writers go on
   once it's resumed or killed. A tester that's suspended while it has the lock does make them wait.
+- That a run isn't blamed on its input because the tester was suspended.
 - That a lost or edited record is noticed, and that every replaced input is removed.
 - Reading the simulator's output, writing and reading records, finding the current claims, counting
   runs and claims, breaking ties in attention, making variations and printing reports.
