@@ -76,8 +76,8 @@ fn failed(failure: Failure, result: exec.RunResult) -> Outcome {
 // After a `failure`, the rest is ignored.
 type Listing { names: Set<Text> = Set(), partial_line: List<u8> = [], failure: Failure? = none }
   // Whatever is printed, no line takes more memory than this, and every name fits in a variable.
-  claim @partial_line.size <= max_line_bytes
-  claim every name in @names { name.size <= max_line_bytes }
+  claim @partial_line.size <= 131_000
+  claim every name in @names { name.size <= 131_000 }
 
 fn Listing.add(edit self, chunk: [u8]) {
   for index, piece in chunk.split('\n') {
