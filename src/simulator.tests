@@ -80,3 +80,9 @@ test "the limit is on each line, wherever the output is cut" {
     expect listing.finish() fails :line_too_long
   }
 }
+
+test "a simulator that's stuck printing new names doesn't fill memory" {
+  var listing = Listing {}
+  for cycle in 0..1_100_000 { listing.add("waiting for ready at cycle {cycle}\n") }
+  expect listing.names.size <= 1_000_000
+}
