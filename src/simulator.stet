@@ -32,6 +32,10 @@ pub fn Failure.label(self) -> Text {
 
 // Fails if the command can't be started, or if this task is canceled.
 pub fn Simulator.run(self, input: [u8]) -> Outcome {
+  claim if succeeds and result is :reached(names) {
+    names.size <= 1_000_000 and total_size(names) <= 100_000_000
+  }
+
   started = Clock.monotonic()
   (outcome, was_resumed) = sockets.receive_signals([:cont], signals => {
     (@run_once(input), signals.next(wait: 0s) is not none)
@@ -78,6 +82,10 @@ type Listing { names: Set<Text> = Set(), partial_line: List<u8> = [], failure: F
   // Whatever is printed, no line takes more memory than this, and every name fits in a variable.
   claim @partial_line.size <= 131_000
   claim every name in @names { name.size <= 131_000 }
+  // However long it goes on, the names take no more than this.
+  claim @names.size <= 1_000_000 and total_size(@names.keys()) <= 100_000_000
+
+pub spec fn total_size(names: [Text]) -> Int { names.sum(name => name.size) }
 
 fn Listing.add(edit self, chunk: [u8]) {
   for index, piece in chunk.split('\n') {

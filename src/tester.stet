@@ -1,7 +1,7 @@
 // One tester: it runs inputs through the simulator, and offers the useful ones to the shelf.
 import ./claims { Held }
 import ./shelf { InputId, is_gain }
-import ./simulator { Failure, Simulator }
+import ./simulator { Failure, Simulator, total_size }
 import ./store { Offer, Store }
 import ./tallies
 
@@ -12,6 +12,8 @@ pub type Tester {
   simulator: Simulator,
   unreported: Map<Text, Size> = Map(),
 }
+  // However many runs it makes, it keeps no more of their names than two runs may list.
+  claim @unreported.size <= 2_000_000 and total_size(@unreported.keys()) <= 200_000_000
 
 pub type Verdict = admitted(InputId) | nothing_gained | not_repeated | failed(Failure, errors: Text)
 
