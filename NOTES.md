@@ -20,9 +20,6 @@ The spec is a short brief. These are the readings that the program takes.
   demo/fifo has the lock about 6% of the time. Instead, writers could give up after a time limit,
   or at the end of `--for`, and lose what they had to offer. Or Ctrl-Z could be put off until the
   lock is released, which wouldn't help with SIGSTOP.
-- **How many checkpoints may one run list?** Any number. So a simulator that's stuck printing new
-  names fills its tester's memory until `--timeout`, at up to about 200 MB a second. A limit would
-  stop that, and would also refuse a real design that has more.
 
 ## Rules that must always hold
 1. A checkpoint that the shelf has covered stays covered by an input that's there, even if testers
@@ -35,12 +32,15 @@ The spec is a short brief. These are the readings that the program takes.
    even through inputs that have been replaced.
 6. A tester is never sent to a checkpoint that somebody is exploring while another is free, and
    a tester that dies doesn't keep its claim.
+7. Whatever a simulator prints, and for however long, a tester keeps only a bounded amount of it.
 
 ## Other rules
 - A tie in size goes to the input that was admitted first. An empty input is allowed.
 - A checkpoint's name is trimmed of ASCII whitespace, and empty lines are skipped. A run fails if
   its output isn't UTF-8 or has a NUL or a line of over 131,000 bytes, since Linux couldn't pass
   such a name to a tester. It also fails if it leaves a process running, which is then killed.
+- A run that times out, is killed, exits with an error or leaves a process running is reported as
+  that, whatever it printed. Otherwise the first fault in its output is the one that's reported.
 - A checkpoint's *attention* is the runs that reached it, plus 100 for each time it was claimed.
   The one with the least is claimed next, and a tie goes to the oldest.
 - A claim is on a checkpoint, and outlasts the replacement of its input.
@@ -50,9 +50,10 @@ The spec is a short brief. These are the readings that the program takes.
   as in a frozen cgroup, is only noticed if it ends over 2 s after the run's `--timeout`.
 - `status`, `checkpoints`, `history` and `check` never wait for a tester, or hold one up. `status`
   may leave out a claim that begins or ends while it looks.
-- Runs are added to the shared counts at the end of a turn or an `offer`, so a tester that's killed
-  loses its latest, as does an `offer` that stops early. The second run of a promising input isn't
-  counted, and nor is a failed run. Deleting the file `tallies` starts the counts again.
+- Runs are added to the shared counts at the end of a turn or an `offer`, or sooner if together they
+  have listed more than one run may. So a tester that's killed loses its latest, as does an `offer`
+  that stops early. The second run of a promising input isn't counted, and nor is a failed run.
+  Deleting the file `tallies` starts the counts again.
 - On an empty shelf, `explore` varies the empty input, and `claim` fails.
 - A replaced input's bytes are deleted, and its record stays. A crash or a failed write can leave
   an extra file in inputs/, which the next `offer`, `explore` or `claim` removes.

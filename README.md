@@ -29,6 +29,10 @@ The command gets the input on standard input, and each `{}` becomes the path of 
 its own, prints nothing else there, and exits with 0 within `--timeout` (10s). An input that makes
 it fail isn't admitted, and `explore` keeps one example of each kind of failure in pool/failures/.
 
+One run may list at most 1,000,000 different names, of at most 100,000,000 bytes in all once they're
+trimmed. Repeats don't count. Beyond either limit, the run fails as `too-many-checkpoints`. The
+shelf itself has no such limit.
+
 ## Commands
 
 | `shelf SHELF …` | |
@@ -83,7 +87,9 @@ And these are about the steps of one process, whatever the disk and the simulato
   chosen checkpoint's smallest input, with bytes that have the hash on record. It removes only the
   claims that it found to have ended, and doesn't take the file of one that it found to be held.
 - While a simulator's output is read, no more than 131,000 bytes of a line are kept, and no name is
-  longer than that. The number of different names has no limit.
+  longer than that. No more than 1,000,000 names, or 100,000,000 bytes of them, are kept from one
+  run, and the counts that a tester carries from run to run never have more than twice that. That
+  a run fails just when it goes beyond a limit is only tested.
 
 These proofs stop at the calls that lock, read and save. They say that the lock was taken, and not
 that it's still held, or what reaches the disk.

@@ -9,6 +9,10 @@ const time_to_stop = 2s
 // A tester gets a checkpoint's name in a variable, and Linux allows each one just 128 KiB.
 const max_line_bytes = 131_000
 
+// The most different names that one run may list, and the most bytes that they may have in all.
+pub const max_names = 1_000_000
+pub const max_name_bytes = 100_000_000
+
 // `scratch_file` holds the input of the current run.
 pub data Simulator { command: CommandLine, timeout: Duration, scratch_file: Path }
 
@@ -16,7 +20,14 @@ pub data Simulator { command: CommandLine, timeout: Duration, scratch_file: Path
 pub type Outcome = reached(List<Text>) | failed(Failure, errors: Text)
 
 // After any of these, the list may be incomplete, and its last name may be cut short.
-pub type Failure = exited(Int) | killed(Int) | timed_out | left_running | not_text | line_too_long
+pub type Failure =
+  | exited(Int)
+  | killed(Int)
+  | timed_out
+  | left_running
+  | not_text
+  | line_too_long
+  | too_many_checkpoints
 
 // Returns a name that's fit for a file.
 pub fn Failure.label(self) -> Text {
@@ -27,6 +38,7 @@ pub fn Failure.label(self) -> Text {
     :left_running => "left-a-process-running"
     :not_text => "output-not-text"
     :line_too_long => "line-too-long"
+    :too_many_checkpoints => "too-many-checkpoints"
   }
 }
 
@@ -78,12 +90,18 @@ fn failed(failure: Failure, result: exec.RunResult) -> Outcome {
 
 // Collects names as they arrive, so that a long trace of a few checkpoints takes little memory.
 // After a `failure`, the rest is ignored.
-type Listing { names: Set<Text> = Set(), partial_line: List<u8> = [], failure: Failure? = none }
+type Listing {
+  names: Set<Text> = Set(),
+  name_bytes: Size = 0,
+  partial_line: List<u8> = [],
+  failure: Failure? = none,
+}
   // Whatever is printed, no line takes more memory than this, and every name fits in a variable.
   claim @partial_line.size <= 131_000
   claim every name in @names { name.size <= 131_000 }
   // However long it goes on, the names take no more than this.
   claim @names.size <= 1_000_000 and total_size(@names.keys()) <= 100_000_000
+  claim @name_bytes == total_size(@names.keys())
 
 pub spec fn total_size(names: [Text]) -> Int { names.sum(name => name.size) }
 
@@ -106,7 +124,14 @@ fn Listing.end_line(edit self) {
   // A name with a NUL couldn't be passed to a tester in its environment.
   if @partial_line.utf8() is some(text) and not text.has(0) {
     name = text.trim()
-    if not name.is_empty() { @names.add(name) }
+    if not name.is_empty() and not @names.has(name) {
+      if @names.size < max_names and @name_bytes + name.size <= max_name_bytes {
+        @name_bytes += name.size
+        @names.add(name)
+      } else {
+        @failure = :too_many_checkpoints
+      }
+    }
   } else {
     @failure = :not_text
   }

@@ -86,3 +86,27 @@ test "a simulator that's stuck printing new names doesn't fill memory" {
   for cycle in 0..1_100_000 { listing.add("waiting for ready at cycle {cycle}\n") }
   expect listing.names.size <= 1_000_000
 }
+
+test "a run may list 1,000,000 different names, and repeats don't count" {
+  var listing = Listing {}
+  for number in 0..1_000_000 { listing.add("{number}\n") }
+  listing.add("7\n\n  8 \n")
+  expect listing.finish().size == 1_000_000
+
+  listing.add(each("more", "more\n7\n"))
+  expect listing.finish() fails :too_many_checkpoints
+}
+
+test "a run's names may have 100,000,000 bytes once they're trimmed, and repeats don't count" {
+  run_as_written()
+  padding = "é".repeat(49_998)
+  var listing = Listing {}
+  for number in 0..999 { listing.add(" {number.zero_pad(4)}{padding}\r\n".repeat(2)) }
+  last = each("last", "last!")
+  listing.add("{last}{padding}\n0000{padding}")
+  if last == "last" {
+    expect listing.finish().sum(name => name.size) == 100_000_000
+  } else {
+    expect listing.finish() fails :too_many_checkpoints
+  }
+}

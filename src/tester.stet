@@ -1,7 +1,7 @@
 // One tester: it runs inputs through the simulator, and offers the useful ones to the shelf.
 import ./claims { Held }
 import ./shelf { InputId, is_gain }
-import ./simulator { Failure, Simulator, total_size }
+import ./simulator { Failure, Simulator, max_name_bytes, max_names, total_size }
 import ./store { Offer, Store }
 import ./tallies
 
@@ -11,9 +11,11 @@ pub type Tester {
   pub readonly store: Store,
   simulator: Simulator,
   unreported: Map<Text, Size> = Map(),
+  unreported_bytes: Size = 0,
 }
   // However many runs it makes, it keeps no more of their names than two runs may list.
   claim @unreported.size <= 2_000_000 and total_size(@unreported.keys()) <= 200_000_000
+  claim @unreported_bytes == total_size(@unreported.keys())
 
 pub type Verdict = admitted(InputId) | nothing_gained | not_repeated | failed(Failure, errors: Text)
 
@@ -53,12 +55,15 @@ pub fn Tester.try_input(edit self, bytes: [u8], parent: InputId?) -> Verdict {
     }
   }
 
+  // A simulator may print new names in every run. Reporting drops those that aren't on the shelf.
+  if @unreported.size > max_names or @unreported_bytes > max_name_bytes { @report_runs() }
+
   reached = match @simulator.run(bytes) {
     :reached(names) => names
     :failed(failure, errors) => return :failed(failure, errors)
   }
 
-  for name in reached { @unreported.get_or_insert(name, 0) += 1 }
+  @count_run(reached)
 
   // The shelf only improves, so an input that gains nothing over our old view of it needs no lock.
   if @store.shelf.gains(bytes.size, reached).is_empty() { return :nothing_gained }
@@ -81,6 +86,23 @@ spec fn is_always_listed(name: Text) -> Bool {
   every Simulator.run(_, _) returned outcome { outcome is :reached(names) and names.has(name) }
 }
 
+fn Tester.count_run(edit self, reached: [Text]) {
+  proved require @unreported.size + reached.size <= 2_000_000
+  proved require @unreported_bytes + total_size(reached) <= 200_000_000
+
+  for done, name in reached {
+    invariant @unreported.size <= old @unreported.size + done
+    invariant @unreported_bytes <= old @unreported_bytes + total_size(reached[..done])
+
+    if edit @unreported.get(name) is some(count) {
+      count += 1
+    } else {
+      @unreported[name] = 1
+      @unreported_bytes += name.size
+    }
+  }
+}
+
 // Adds this tester's latest runs to the counts that all the testers share.
 pub fn Tester.report_runs(edit self) {
   if @unreported.is_empty() { return }
@@ -89,4 +111,5 @@ pub fn Tester.report_runs(edit self) {
   shared_counts.add_runs(@store.shelf, @unreported)
   tallies.save(@store, shared_counts)
   @unreported.clear()
+  @unreported_bytes = 0
 }
