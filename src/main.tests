@@ -25,11 +25,22 @@ fn letters_simulator() -> u8 {
   0
 }
 
+// Has the shelf's lock until it's killed, as a suspended tester might.
+fn lock_holder() -> u8 {
+  _lock = io.lock("s/shelf.lock") catch _ { return 2 }
+  _ = tasks.sleep(forever)
+  0
+}
+
+fn other_program(name: Str) -> u8 {
+  if name == "holder" { lock_holder() } else { letters_simulator() }
+}
+
 const sim = "--run 'sim \{}' --name ann"
 
 // Runs a scene that has an empty shelf named s, and a file for each input, named for its contents.
 fn with_shelf(inputs: [Str], scene: fn()) {
-  scenarios.run(main, autostart: false, other_programs: _ => letters_simulator(), () => {
+  scenarios.run(main, autostart: false, other_programs: name => other_program(name), () => {
     for input in inputs { write_file(input, input) }
     expect run_command("s init") == CommandResult {}
     scene()
@@ -603,6 +614,57 @@ test "a time limit or a signal stops the exploring, and its runs are still count
     runs = first_number(process.stdout().lines().first_where(line => line.contains("with seed")))
     counted = first_number(run_command("s checkpoints").stdout.lines().get(1))
     expect runs is some(count) and count >= 4 and counted == count + 1
+  })
+}
+
+const waiting = "shelf: waiting for the shelf's lock, which a suspended tester may have\n"
+const gave_up = "shelf: gave up waiting for the shelf's lock\n"
+
+fn hold_lock() -> HostProcess {
+  holder = start_command("", program: "holder")
+  _ = tasks.sleep(100ms)
+  holder
+}
+
+test "an explorer gives up once its time is up and it has waited 10 s for the lock" {
+  (limit, end) = each((2s, 10s), (10s, 10s), (15s, 15s), (5m, 5m))
+  with_shelf([], () => {
+    _ = hold_lock()
+    ann = start_command("s explore {sim} --for {limit}")
+    expect ann.wait_for_exit(end - 500ms) is none
+    expect ann.wait_for_exit(1s) == 1 and ann.stdout() == "" and ann.stderr() == waiting + gave_up
+  })
+}
+
+test "a shorter wait for the lock is no failure, and counts toward an explorer's time" {
+  with_shelf([], () => {
+    holder = hold_lock()
+    ann = start_command("s explore {sim} --for 5s --seed 1")
+    _ = tasks.sleep(9s)
+    holder.signal(:kill)
+    expect ann.wait_for_exit(1s) == 0 and ann.stderr() == ""
+    expect ann.stdout().starts_with("0 runs with seed 1")
+  })
+}
+
+test "any other writer goes on waiting for the lock, and says so once" {
+  writer = each(
+    "offer --run quick a",
+    "claim --tester quick",
+    "explore --run quick --runs 1",
+    "explore --run quick --runs 1 --for 2h",
+  )
+
+  with_shelf(["a"], () => {
+    _ = run_command("s offer {sim} a")
+    Exec.register("quick", Script {})
+    holder = hold_lock()
+    ann = start_command("s {writer}")
+    expect ann.wait_for_exit(9500ms) is none and ann.stderr() == ""
+    expect ann.wait_for_exit(1s) is none and ann.stderr() == waiting
+    expect ann.wait_for_exit(1h) is none
+    holder.signal(:kill)
+    expect ann.wait_for_exit(1s) == 0 and ann.stderr() == waiting
   })
 }
 

@@ -12,6 +12,8 @@ from pathlib import Path
 PROGRAM = os.environ["PROGRAM"]
 ENV = {**os.environ, "TMPDIR": os.getcwd()}  # A killed tester leaves its scratch folder behind.
 PATIENCE = 30  # Seconds. A command that waits for a suspended tester would never end.
+WAITING = b"shelf: waiting for the shelf's lock, which a suspended tester may have\n"
+GAVE_UP = b"shelf: gave up waiting for the shelf's lock\n"
 started = []
 
 
@@ -79,8 +81,12 @@ try:
     expect_admitted(offer)
 
     offer = offer_behind(tester, "after-killing")
+    began = time.monotonic()
+    hurried = start("explore", "--run", "cat", "--for", "2s", stderr=subprocess.PIPE)
     assert select.select([offer.stderr], [], [], PATIENCE)[0], "the offer waited in silence"
-    assert b"waiting for the lock on s/shelf.lock" in offer.stderr.readline()
+    assert offer.stderr.readline() == WAITING
+    assert hurried.communicate(timeout=PATIENCE)[1] == WAITING + GAVE_UP and hurried.returncode == 1
+    assert time.monotonic() - began >= 10 and is_shelf_locked() and offer.poll() is None
     tester.kill()
     expect_admitted(offer)
     assert b"nobody is exploring" in shelf("status")
