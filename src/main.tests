@@ -668,6 +668,31 @@ test "any other writer goes on waiting for the lock, and says so once" {
   })
 }
 
+test "whenever the lock is taken for good, an explorer ends in time and leaves the shelf whole" {
+  run_as_written()  // Shorter tests try these commands on damaged files.
+  with_shelf(["ab--"], () => {
+    _ = run_command("s offer {sim} ab--")
+    Exec.register("steady", Script { steps: [:sleep(2s), :stdout("a\n")] })
+    holder = start_command("", program: "holder")
+    holder.signal(:stop)
+
+    // It has time for two turns, and the first admits an input.
+    began = Clock.monotonic()
+    ann = start_command("s explore --run steady --turn 1 --for 5500ms --seed 3")
+    _ = suspend_anywhere(ann, 300, () => holder.signal(:cont))
+    expect Clock.monotonic() - began < 20s
+    has_finished = ann.stdout().contains("2 runs with seed 3")
+    expect (ann.exit_code(), ann.stderr())
+      == if has_finished { (0, "") } else { (1, waiting + gave_up) }
+
+    expect holder.exit_code() is none and explored_now().is_empty()
+    expect family_tree().size == 1 + ann.stdout().count("admitted as")
+    expect files_in_inputs() == files_on_record()
+    expect run_command("s check").stdout.starts_with("ok: 2 checkpoints")
+    expect run_command("s checkpoints").stdout.lines()[1..].all(row => row.words().get(2) == "1")
+  })
+}
+
 fn first_number(line: Str?) -> Int? { (try (try line).words().first()).to_int() }
 
 test "a reader that goes away ends the tool quietly" {

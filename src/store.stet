@@ -141,6 +141,10 @@ pub fn Store.catch_up(edit self) {
 
 // Keeps other writers out until the result is dropped, and brings `shelf` up to date.
 pub fn Store.lock(edit self) -> io.File {
+  // However the wait ends, nothing goes on without the lock.
+  claim if succeeds { last io.File.lock returned _ }
+  claim before Store.save_checksums(_) { last io.File.lock returned _ }
+
   lock = @folder.open_to_write(lock_name, create: false)
   lock.lock()
 
