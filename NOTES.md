@@ -15,11 +15,6 @@ The spec is a short brief. These are the readings that the program takes.
   inputs, they share, and nobody waits.
 - **How compact is the collection?** It keeps the smallest known input for each checkpoint. That
   isn't always the fewest inputs that would cover them all.
-- **What if a tester is suspended while it's changing the shelf?** Other writers wait for it, since
-  taking the lock from a process that may wake up could break rules 1 and 2. A tester of
-  demo/fifo has the lock about 6% of the time. Instead, writers could give up after a time limit,
-  or at the end of `--for`, and lose what they had to offer. Or Ctrl-Z could be put off until the
-  lock is released, which wouldn't help with SIGSTOP.
 
 ## Rules that must always hold
 1. A checkpoint that the shelf has covered stays covered by an input that's there, even if testers
@@ -33,6 +28,8 @@ The spec is a short brief. These are the readings that the program takes.
 6. A tester is never sent to a checkpoint that somebody is exploring while another is free, and
    a tester that dies doesn't keep its claim.
 7. Whatever a simulator prints, and for however long, a tester keeps only a bounded amount of it.
+8. A tester that gives up never takes the lock from another, and leaves the shelf whole, with all of
+   its coverage and credit.
 
 ## Other rules
 - A tie in size goes to the input that was admitted first. An empty input is allowed.
@@ -45,7 +42,8 @@ The spec is a short brief. These are the readings that the program takes.
   The one with the least is claimed next, and a tie goes to the oldest.
 - A claim is on a checkpoint, and outlasts the replacement of its input.
 - A suspended tester keeps its claim. If it has the shelf's lock just then, every `offer`, `explore`
-  and `claim` waits until it's resumed or killed, even past `--for`, and says so after 10 s.
+  and `claim` waits until it's resumed or killed, and says so after 10 s. Only `explore --for` ever
+  gives up. It has given that notice by then, and prints no totals.
 - A run that fails is tried once more if its tester was suspended meanwhile. A pause with no signal,
   as in a frozen cgroup, is only noticed if it ends over 2 s after the run's `--timeout`.
 - `status`, `checkpoints`, `history` and `check` never wait for a tester, or hold one up. `status`

@@ -52,6 +52,11 @@ and the checkpoint in `SHELF_CHECKPOINT`. This one makes a single variation:
     out/shelf pool claim --tester 'sh -c "{ cat; echo fr; } > mine &&
       out/shelf pool offer --run demo/fifo --parent $SHELF_PARENT mine"'
 
+Writers take turns with the shelf's lock, and wait for a tester that's suspended while it has it.
+But once `--for` is up, counting from the start of the command, and a wait has lasted 10 s,
+`explore` gives up and exits with 1. What it had admitted stays, and what it had yet to offer or
+count is lost.
+
 For several users, give the folder to their group with `chmod g+ws` before `init`, and have them
 all use `umask 002`. The modes that this gives the files are tested, but a real second user isn't,
 and nor is sharing over NFS.
@@ -83,6 +88,7 @@ And these are about the steps of one process, whatever the disk and the simulato
   and parent and lists exactly the checkpoints that it gained. It admits nothing if there are none.
   Only after it has then saved the checksums does it remove inputs, and never one that holds
   a checkpoint in the records that it has read.
+- However a wait for the lock ends, an offer or a claim only goes on if it got the lock.
 - A tester takes the lock, looks for other claims, and chooses by those that it found. It gets the
   chosen checkpoint's smallest input, with bytes that have the hash on record. It removes only the
   claims that it found to have ended, and doesn't take the file of one that it found to be held.
@@ -109,6 +115,7 @@ That's meant for accidents, and won't stop someone who edits the checksums too.
 - That a claim lasts for the whole of a turn or of your tester's run, and ends with its process.
 - That `status` and the other readers answer while a tester is suspended, and that writers go on
   once it's resumed or killed. A tester that's suspended while it has the lock does make them wait.
+- That `explore --for` gives up on the lock at the right time, and leaves the shelf whole.
 - That a run isn't blamed on its input because the tester was suspended.
 - That a lost or edited record is noticed, and that every replaced input is removed.
 - Reading the simulator's output, writing and reading records, finding the current claims, counting

@@ -7,7 +7,7 @@ import ./tester { Tester, Verdict }
 import ./variation
 
 // With neither limit, it goes on until it's canceled.
-pub data Plan { max_runs: Int?, max_time: Duration?, runs_per_turn: Int, seed: Int }
+pub data Plan { max_runs: Int?, deadline: MonotonicTime?, runs_per_turn: Int, seed: Int }
 
 // `runs` counts the variations that were tried, and not the second run of a promising one.
 pub type Explorer {
@@ -16,13 +16,12 @@ pub type Explorer {
   pub readonly admitted: Size = 0,
   pub readonly failed: Size = 0,
   plan: Plan,
-  started: MonotonicTime,
   rng: Rng,
   failures_shown: Set<Text> = Set(),
 }
 
 pub fn Explorer.new(take tester: Tester, plan: Plan) -> Explorer {
-  Explorer { tester, plan, started: Clock.monotonic(), rng: random.new(plan.seed) }
+  Explorer { tester, plan, rng: random.new(plan.seed) }
 }
 
 pub fn Explorer.run(edit self) {
@@ -39,7 +38,7 @@ pub fn Explorer.run(edit self) {
 fn Explorer.is_done(self) -> Bool {
   tasks.is_canceled()
     or (@plan.max_runs is some(runs) and @runs >= runs)
-    or (@plan.max_time is some(time) and Clock.monotonic() - @started >= time)
+    or (@plan.deadline is some(time) and Clock.monotonic() >= time)
 }
 
 fn Explorer.take_turn(edit self) {

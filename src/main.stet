@@ -114,10 +114,12 @@ fn offer(shelf: Path, scratch_file: Path, files: [cli.File], options: OfferOptio
 }
 
 fn explore(shelf: Path, scratch_file: Path, options: ExploreOptions) -> u8 {
+  deadline = options.time.map(time => Clock.monotonic() + time)
+  opened = store.open_to_edit(shelf, deadline)
   simulator = Simulator { command: options.run, timeout: options.timeout, scratch_file }
-  tester = Tester.new(options.name else default_name(), store.open_to_edit(shelf), simulator)
+  tester = Tester.new(options.name else default_name(), opened, simulator)
   seed = options.seed else Random.below(1 << 53)
-  plan = Plan { max_runs: options.runs, max_time: options.time, runs_per_turn: options.turn, seed }
+  plan = Plan { max_runs: options.runs, deadline, runs_per_turn: options.turn, seed }
   var explorer = Explorer.new(tester, plan)
   explorer.run()
 

@@ -653,6 +653,7 @@ test "any other writer goes on waiting for the lock, and says so once" {
     "claim --tester quick",
     "explore --run quick --runs 1",
     "explore --run quick --runs 1 --for 2h",
+    "explore --run quick --runs 1 --for 100000000h",
   )
 
   with_shelf(["a"], () => {
@@ -665,6 +666,18 @@ test "any other writer goes on waiting for the lock, and says so once" {
     expect ann.wait_for_exit(1h) is none
     holder.signal(:kill)
     expect ann.wait_for_exit(1s) == 0 and ann.stderr() == waiting
+  })
+}
+
+test "a signal ends an explorer's wait to count its runs, without a notice" {
+  with_shelf(["a"], () => {
+    _ = run_command("s offer {sim} a")
+    Exec.register("steady", Script { steps: [:sleep(2s), :stdout("a\n")] })
+    ann = start_command("s explore --run steady --seed 1")
+    _ = tasks.sleep(9s)
+    _ = hold_lock()
+    ann.signal(:int)
+    expect ann.wait_for_exit(6s) == 130 and not ann.stderr().contains("waiting")
   })
 }
 

@@ -13,6 +13,7 @@
 import file_trees
 import io
 import json { Json }
+import tasks
 import ./checksums { fingerprint }
 import ./shelf { Input, InputId, Refusal, Shelf, is_gain }
 
@@ -20,29 +21,34 @@ const lock_name = "shelf.lock"
 const checksums_file = "records.sha256"
 const subfolders: List<Text> = ["records", "inputs", "claims", "failures"]
 
+// A wait for the lock that's shorter than this is never mentioned, or given up.
+const patience = 10s
+
 // `gained` lists the checkpoints that the input added or reached with fewer bytes.
 data Record { input: Input, gained: List<Text> }
 Record is Json { is_saved = true }
 
-pub type Problem = not_a_shelf | not_empty | damaged(file: Text, why: Literal)
+pub type Problem = not_a_shelf | not_empty | gave_up | damaged(file: Text, why: Literal)
 
 pub Problem is Shown {
   fn text(self) -> LogLine {
     match self {
       :not_a_shelf => "that folder isn't a shelf (`shelf init` makes one)"
       :not_empty => "that folder has other files in it"
+      :gave_up => "gave up waiting for the shelf's lock"
       :damaged(file, why) => "the shelf is damaged: {file} {why}"
     }
   }
 }
 
 // `shelf` is what the records say, as far as they've been read. `last_record` is the last of those,
-// and `checksums` has a line for each.
+// and `checksums` has a line for each. After `deadline`, a long wait for the lock is given up.
 pub type Store {
   pub readonly folder: io.Folder,
   pub readonly shelf: Shelf,
   last_record: List<u8> = [],
   checksums: List<u8> = [],
+  deadline: MonotonicTime = MonotonicTime.distant_future(),
 }
 
 // Makes an empty shelf, or leaves one that's there as it is.
@@ -58,8 +64,9 @@ pub fn create(path: Path) {
 pub fn open_to_read(path: Path) -> Store { load(io.Folder.open_to_read(path)) }
 
 // Also clears away what a crash has left.
-pub fn open_to_edit(path: Path) -> Store {
+pub fn open_to_edit(path: Path, deadline: MonotonicTime? = none) -> Store {
   var store = load(io.Folder.open_to_edit(path))
+  if deadline is some(time) { store.deadline = time }
   for name in subfolders { store.folder.make_folders(name, durable: false) }  // It's synced below.
   _lock = store.lock()
 
@@ -146,7 +153,15 @@ pub fn Store.lock(edit self) -> io.File {
   claim before Store.save_checksums(_) { last io.File.lock returned _ }
 
   lock = @folder.open_to_write(lock_name, create: false)
-  lock.lock()
+  lock.lock(wait: patience) catch e {
+    // It's also busy if the time to clean up after a signal has run out.
+    if e.reason is not :busy or tasks.is_canceled() { fail e }
+    Log.line("shelf: waiting for the shelf's lock, which a suspended tester may have")
+
+    // Even a distant deadline isn't `forever`, for which the library prints a notice of its own.
+    time_left = max(@deadline - Clock.monotonic(), 0s)
+    lock.lock(wait: time_left) catch io.Error { reason: :busy, .. } { fail Problem.gave_up }
+  }
 
   // Someone may have emptied the folder and begun a new shelf in it.
   if InputId.of(@shelf.inputs.size) is some(last) {
