@@ -179,6 +179,21 @@ test "check finds a simulator that has changed, and a file that has" {
   })
 }
 
+test "check fails on tallies that can't be read, and not on missing ones" {
+  command = each("s check", "s check --run 'sim \{}'")
+  with_shelf(["a"], () => {
+    _ = run_command("s offer {sim} a")
+    write_file("s/tallies", "junk\n")
+    expect run_command(command) == CommandResult {
+      exit_code: 1,
+      stderr: "shelf: the shelf is damaged: tallies can't be read, so delete it\n",
+    }
+
+    remove_file("s/tallies")
+    expect run_command(command).exit_code == 0
+  })
+}
+
 // Starts a tester that holds its claim for an hour.
 fn start_claim(name: Str) -> HostProcess {
   Exec.register("slow", Script { steps: [:sleep(1h)] })
