@@ -1,5 +1,6 @@
 // These tests run the real main on a simulated machine.
 import exec { Script }
+import file_details
 import io
 import random
 import sim as simulation
@@ -612,6 +613,57 @@ test "every command answers the same on a shelf that has lost its empty folders"
     }
 
     expect run_command("s {command}") == run_command("whole {command}")
+  })
+}
+
+type Mishap = overwritten | emptied | removed | now_a_file | now_a_folder | now_a_link
+
+fn spoil(name: Str, mishap: Mishap) {
+  folder = io.Folder.open_to_edit("s")
+  if mishap is :overwritten | :emptied {
+    // This is done in place, so a tester keeps its lock on the file.
+    file = folder.open_to_write(name) catch io.Error { reason: :is_folder, .. } { return }
+    file.resize(0)
+    if mishap is :overwritten { file.add("junk\n") }
+    return
+  }
+
+  folder.remove_tree(name)
+  if mishap is :now_a_file { folder.save(name, "junk\n") }
+  if mishap is :now_a_folder { folder.make_folders(name) }
+  if mishap is :now_a_link { file_details.make_symlink_below(folder, name, "elsewhere") }
+}
+
+test "whatever befalls any part of a shelf, check says ok only if every command works" {
+  run_as_written()  // Shorter tests try these commands on damaged files.
+  with_shelf(["a--", "a", "b", "c"], () => {
+    Exec.register("quick", Script {})
+    Exec.register("broken", Script { code: 4 })
+    _ = run_command("s offer {sim} a-- a b")
+    _ = run_command("s explore --run broken --runs 1")
+    _ = start_claim("ann")
+    expect explored().size == 1
+
+    parts = main_host().run_function(() => {
+      io.Folder.open_to_read("s").walk(enter: _ => true) catch e { panic("{e}") }
+    })
+
+    (name, mishap) = (parts[each(0..parts.size)].name, each(Mishap.all))
+    main_host().run_function(() => spoil(name, mishap) catch e { panic("{e}") })
+    works = run_command("s check").exit_code == 0
+    failures = [
+      "status",
+      "checkpoints",
+      "history",
+      "claim --tester quick",
+      "claim --tester quick",
+      "explore --run quick --runs 1",
+      "offer {sim} c",
+    ]
+      .map(command => run_command("s {command}"))
+      .filter(result => result.exit_code != 0)
+
+    if works { expect (name, mishap, failures) == (name, mishap, []) }
   })
 }
 
