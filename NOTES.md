@@ -30,6 +30,7 @@ The spec is a short brief. These are the readings that the program takes.
 7. Whatever a simulator prints, and for however long, a tester keeps only a bounded amount of it.
 8. A tester that gives up never takes the lock from another, and leaves the shelf whole, with all of
    its coverage and credit.
+9. If `check` says "ok", no command finds damage in that shelf as it stands.
 
 ## Other rules
 - A tie in size goes to the input that was admitted first. An empty input is allowed.
@@ -59,6 +60,8 @@ The spec is a short brief. These are the readings that the program takes.
   under 5 s. A second Ctrl-C counts as a crash.
 - A shelf whose records or inputs are found missing or edited is reported as damaged, and isn't
   repaired. Restore the file, or offer its inputs to a new shelf.
+- `check` also fails if the lock file or a subfolder is something else, such as a link. It doesn't
+  try whether its user may write to the shelf.
 - A record is known to be missing or edited by its line in `records.sha256`, which is written before
   the admission is reported. If a crash or an older release left a line out, or the file is deleted,
   the next `offer`, `explore` or `claim` takes the records as they are, and adds it. While there's

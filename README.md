@@ -44,7 +44,7 @@ shelf itself has no such limit.
 | `status` | Shows the totals, and who is exploring what |
 | `checkpoints` | Lists each checkpoint, rarest first, with the input that reached it *first* and its *holder*, the smallest |
 | `history [ID]` | Lists every input ever admitted, or those that led to ID, with how many checkpoints each *found* first and *holds* now |
-| `check [--run COMMAND]` | Checks the records and the collection's files, and that each input still reaches what it holds |
+| `check [--run COMMAND]` | Checks the records, the collection's files, the tallies and the claims, and that each input still reaches what it holds |
 
 A tester of your own gets its input as the simulator does, with the input's id in `SHELF_PARENT`
 and the checkpoint in `SHELF_CHECKPOINT`. This one makes a single variation:
@@ -118,6 +118,8 @@ That's meant for accidents, and won't stop someone who edits the checksums too.
 - That `explore --for` gives up on the lock at the right time, and leaves the shelf whole.
 - That a run isn't blamed on its input because the tester was suspended.
 - That a lost or edited record is noticed, and that every replaced input is removed.
+- That `check` says "ok" only if the other commands work. That's tried with each file and folder of
+  a shelf spoiled in turn.
 - Reading the simulator's output, writing and reading records, finding the current claims, counting
   runs and claims, breaking ties in attention, making variations and printing reports.
 

@@ -1,13 +1,20 @@
-// Checks that the collection's files really are what the records say, while testers go on.
+// Checks, while testers go on, that the collection's files really are what the records say, and
+// that the other commands can use the shelf.
 import io
 import printf
+import ./claims
 import ./shelf { InputId }
 import ./simulator { Simulator }
 import ./store { Store }
+import ./tallies
 
-// Reads each kept input, and fails if it's missing or has been edited. With a simulator, it also
-// runs each one, and prints a line for each that falls short. Returns true if none did.
+// Reads all that any command does, and fails if it's damaged. With a simulator, it also runs each
+// kept input, and prints a line for each that falls short. Returns true if none did.
 pub fn check(edit store: Store, simulator: Simulator?) -> Bool {
+  store.check_layout()
+  _ = tallies.load(store)
+  _ = claims.current(store)
+
   var is_sound = true, checked = 0
 
   // An input that's replaced before we get to it has a newer one in its place, which comes up in a

@@ -116,6 +116,12 @@ pub fn Store.names_in(self, subfolder: Str) -> List<Text> {
   @folder.list_names(subfolder) catch io.Error { reason: :missing, .. } { [] }
 }
 
+// Fails if the lock file or a subfolder is something else, such as a link. Doesn't take the lock.
+pub fn Store.check_layout(self) {
+  _ = @folder.open(lock_name)
+  for name in subfolders { _ = @names_in(name) }
+}
+
 // Reads the records that have been added since the last time. That needs no lock.
 pub fn Store.catch_up(edit self) {
   // The checksums are read first, since each is written after its record.
