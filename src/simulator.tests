@@ -18,9 +18,10 @@ test "names are trimmed, and blank lines and repeats are dropped" {
   expect run_script(script) == :reached(["a", "b c", "last"])
 }
 
-test "the input's path takes the place of each pair of braces" {
+test "the input's absolute path takes the place of each pair of braces" {
   expect run_script(Script {}, `sim 'a b' {} --in={}`) == :reached([])
-  expect Exec.calls == [["sim", "a b", "input", "--in=input"]]
+  path = io.real_path("input")
+  expect path.starts_with("/") and Exec.calls == [["sim", "a b", path, "--in={path}"]]
   expect io.read_text("input") == "abc"
 }
 

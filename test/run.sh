@@ -112,6 +112,17 @@ expect_text out 'small: admitted as 2'
 expect_exit 0 "$PROGRAM" many check
 expect_text out 'ok: 1,000,001 checkpoints'
 
+# A command that changes folder still finds its input, even if TMPDIR is relative.
+expect_exit 0 "$PROGRAM" moved init
+reader='sh -c "cd /; cat \"$0\"" {}'
+for folder in t ./-t 'two words/../t' "$(printf 'not\377text')"; do
+  mkdir -p "$folder"
+  expect_exit 0 env TMPDIR="$folder" "$PROGRAM" moved offer --run "$reader" small
+  expect_exit 0 env TMPDIR="$folder" "$PROGRAM" moved check --run "$reader"
+  expect_exit 0 env TMPDIR="$folder" "$PROGRAM" moved claim --tester "$reader"
+  cmp small out
+done
+
 # An input may be a link that leads out of the temporary folder that this runs in.
 ln -s "$(realpath "$0")" linked
 expect_exit 0 "$PROGRAM" s offer --run true linked
