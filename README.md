@@ -24,8 +24,8 @@ shelf's lock:
 ## Your simulator
 
 `--run` takes a command line, which is split by a shell's rules for quotes but isn't run by a shell.
-The command gets the input on standard input, and each `{}` becomes the path of a copy, as in
-`--run './sim --stimulus {}'`. It prints the name of each checkpoint that it reached on a line of
+The command gets the input on standard input, and each `{}` becomes the absolute path of a copy, as
+in `--run './sim --stimulus {}'`. It prints the name of each checkpoint that it reached on a line of
 its own, prints nothing else there, and exits with 0 within `--timeout` (10s). An input that makes
 it fail isn't admitted, and `explore` keeps one example of each kind of failure in pool/failures/.
 

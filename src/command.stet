@@ -30,7 +30,7 @@ pub CannotRun is Shown {
 // it as standard input. The file is written afresh each time, in case the last run changed it.
 pub fn CommandLine.prepare(self, file: Path, input: [u8]) -> (Command, exec.Start) {
   io.save(file, input, durable: false)
-  path = exec.path_argument(file)
+  path = io.real_path(file)  // It has to be absolute, since the command may change folder.
   command = exec.any_program(@program, @arguments.map(word => word.replace("\{}", path)))
 
   // In a tree, all that the command starts ends with it, even if this process is killed.
