@@ -231,6 +231,34 @@ test "claims go to the rarest free checkpoint, and end with their testers" {
   })
 }
 
+test "names that differ only in a control character print differently" {
+  with_shelf(["odd"], () => {
+    Exec.register("odd", Script { steps: [:stdout("x\u{1}y\nx\u{2}y\n\\bus[0]\nr\u{202e}l\n")] })
+    Exec.register("quick", Script {})
+    expect run_command("s offer --run odd odd").stdout == "odd: admitted as 1\n"
+    expect run_command("s checkpoints").stdout.lines() == [
+      "runs  claims  first  holder  bytes  checkpoint",
+      `   1       0      1       1      3  x\u{1}y`,
+      `   1       0      1       1      3  x\u{2}y`,
+      `   1       0      1       1      3  \bus[0]`,
+      `   1       0      1       1      3  r\u{202e}l`,
+    ]
+
+    result = run_command("s check --run quick")
+    expect result.exit_code == 1
+      and result.stdout.lines() == [
+        `input 1: didn't reach x\u{1}y`,
+        `input 1: didn't reach x\u{2}y`,
+        `input 1: didn't reach \bus[0]`,
+        `input 1: didn't reach r\u{202e}l`,
+      ]
+
+    // A tester's name isn't a checkpoint's, so it isn't escaped.
+    _ = start_claim("a\u{1}n")
+    expect explored() == ["a\u{fffd}n 1 " + `x\u{1}y`]
+  })
+}
+
 test "whichever tester ends, the next takes its place and leaves the other claims alone" {
   ended = each(0..3)
   with_shelf(["a", "b", "c"], () => {

@@ -93,6 +93,14 @@ expect_exit 0 "$PROGRAM" long offer --run cat longest
 expect_exit 0 "$PROGRAM" long claim --tester 'sh -c "printf %s $SHELF_CHECKPOINT"'
 cmp longest out
 
+# Only what's shown is escaped. The record and the tester get the real name.
+printf 'x\001y' > odd
+expect_exit 0 "$PROGRAM" escaped init
+expect_exit 0 "$PROGRAM" escaped offer --run cat odd
+expect_text escaped/records/000001.json '"x\u0001y"'
+expect_exit 0 "$PROGRAM" escaped claim --tester 'sh -c "printf %s $SHELF_CHECKPOINT"'
+cmp odd out
+
 # A run may list 1,000,000 different names, and its other failures are reported first.
 expect_exit 0 "$PROGRAM" many init
 expect_exit 1 "$PROGRAM" many offer --run 'seq 1000001' small
