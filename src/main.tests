@@ -259,6 +259,40 @@ test "names that differ only in a control character print differently" {
   })
 }
 
+// Reads a name back from the way that it's shown.
+fn unescaped(shown: Str) -> Text {
+  (before, some(rest)) = shown.cut_text(`\u{`) else return shown
+  (digits, some(after)) = rest.cut('}') else panic("an escape isn't closed")
+  code = digits.parse_digits(16) else panic("an escape isn't in hex")
+  expect digits == code.hex(1)
+  char = Char.of(u32(code)) else panic("an escape isn't a character")
+  expect char.is_unsafe_to_print()
+  "{before}{char}{unescaped(after)}"
+}
+
+test "whatever characters a name has, it's safe to show and can be read back" {
+  run_as_written()  // Shorter tests try these commands on damaged files.
+  (from, to) = each((1, 0x3000), (0xfe00, 0x10100), (0x10fe00, 0x110000))
+  var names = List<Text>()
+  for code in from..to {
+    if Char.of(u32(code)) is some(char) and char != '\n' { names.push("<{char}\\{char}>") }
+  }
+
+  with_shelf(["odd"], () => {
+    Exec.register("odd", Script { steps: [:stdout(names.join("\n"))] })
+    Exec.register("quick", Script {})
+    _ = run_command("s offer --run odd odd")
+    (command, headings) = each(("checkpoints", 1), ("check --run quick", 0))
+    output = run_command("s {command}").stdout
+    rows = output.lines()[headings..]
+    expect rows.size == names.size
+    for index, row in rows {
+      expect not row.char_list().any(char => char.is_unsafe_to_print())
+      expect unescaped(row).ends_with(" {names[index]}")
+    }
+  })
+}
+
 test "whichever tester ends, the next takes its place and leaves the other claims alone" {
   ended = each(0..3)
   with_shelf(["a", "b", "c"], () => {
