@@ -3,6 +3,8 @@
 ## Open questions about the spec
 The spec is a short brief. These are the readings that the program takes.
 
+- **Are the invisible marks U+200E, U+200F and U+061C escaped in a name?** Yes, in every command.
+  `check` replaced them, while the tables left them out, which also made names print alike.
 - **How does the supplied command list checkpoints?** It prints one name on each line, and exits
   with 0. All the testers of one shelf are assumed to run the same simulator.
 - **What if the simulator crashes, hangs or exits with an error?** Its list may be cut short, so the

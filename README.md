@@ -46,6 +46,10 @@ shelf itself has no such limit.
 | `history [ID]` | Lists every input ever admitted, or those that led to ID, with how many checkpoints each *found* first and *holds* now |
 | `check [--run COMMAND]` | Checks the records, the collection's files, the tallies and the claims, and that each input still reaches what it holds |
 
+`checkpoints`, `status` and `check` show a control character or a direction mark in a checkpoint's
+name by its code, as in `\u{1}` or `\u{202e}`. Backslashes are shown as they are, so a name that
+itself spells `\u{1}` looks like the other. Records and `SHELF_CHECKPOINT` have the real name.
+
 A tester of your own gets its input as the simulator does, with the input's id in `SHELF_PARENT`
 and the checkpoint in `SHELF_CHECKPOINT`. This one makes a single variation:
 

@@ -1,8 +1,8 @@
 // Checks, while testers go on, that the collection's files really are what the records say, and
 // that the other commands can use the shelf.
 import io
-import printf
 import ./claims
+import ./reports
 import ./shelf { InputId }
 import ./simulator { Simulator }
 import ./store { Store }
@@ -50,7 +50,7 @@ fn reaches_all(simulator: Simulator, id: InputId, bytes: [u8], names: [Text]) ->
       reached = Set.of(listed)
       missed = names.filter(name => not reached.has(name))
       for name in missed {
-        io.write_stdout("input {id}: didn't reach {printf.replace_control_chars(name)}\n")
+        io.write_stdout("input {id}: didn't reach {reports.escaped(name)}\n")
       }
 
       missed.is_empty()

@@ -54,6 +54,20 @@ pub fn history(shelf: Shelf, ids: [InputId]) -> Text {
   unicode.format_table(rows, [:right, :right, :right, :right, :right])
 }
 
+// Returns a checkpoint's name as it's shown. Backslashes are kept, since Verilog names have them.
+pub fn escaped(name: Str) -> Text {
+  var shown = ""
+  for char in name.chars {
+    if char.is_unsafe_to_print() {
+      shown.add("\\u\{{Int(char).hex(1)}}")
+    } else {
+      shown.push_char(char)
+    }
+  }
+
+  shown
+}
+
 // Has a row for each checkpoint, with the rarest first.
 pub fn checkpoints(shelf: Shelf, tallies: Tallies) -> Text {
   var rows: List<List<Text>> = [["runs", "claims", "first", "holder", "bytes", "checkpoint"]]
@@ -66,7 +80,7 @@ pub fn checkpoints(shelf: Shelf, tallies: Tallies) -> Text {
       "{checkpoint.first}",
       "{checkpoint.holder}",
       "{shelf.input(checkpoint.holder).size}",
-      entry.key,
+      escaped(entry.key),
     ])
   }
 
@@ -87,6 +101,9 @@ pub fn status(shelf: Shelf, current: [Claim]) -> Text {
   if current.is_empty() { return "{totals}nobody is exploring\n" }
 
   var rows: List<List<Text>> = [["tester", "input", "exploring"]]
-  for held in current { rows.push([held.tester, "{held.input}", held.checkpoint]) }
+  for held in current {
+    rows.push([held.tester, "{held.input}", escaped(held.checkpoint)])
+  }
+
   "{totals}\n{unicode.format_table(rows, [:left, :right])}"
 }
