@@ -1,22 +1,8 @@
 # Notes
 
 ## Open questions about the spec
-The spec is a short brief. These are the readings that the program takes.
-
 - **Are the invisible marks U+200E, U+200F and U+061C escaped in a name?** Yes, in every command.
-  `check` replaced them, while the tables left them out, which also made names print alike.
-- **How does the supplied command list checkpoints?** It prints one name on each line, and exits
-  with 0. All the testers of one shelf are assumed to run the same simulator.
-- **What if the simulator crashes, hangs or exits with an error?** Its list may be cut short, so the
-  input isn't admitted.
-- **What if the simulator doesn't repeat itself?** A lucky small input could push out a reliable
-  one. So a promising input is run twice, and only what both runs list counts. That makes the
-  loss less likely, and can't rule it out.
-- **What is "rarely reached"?** Reached by few runs, counting every run of every tester.
-- **Is a claim exclusive?** Only while there's something else to claim. With more testers than
-  inputs, they share, and nobody waits.
-- **How compact is the collection?** It keeps the smallest known input for each checkpoint. That
-  isn't always the fewest inputs that would cover them all.
+  The tables would otherwise leave them out, and different names would print alike.
 
 ## Rules that must always hold
 1. A checkpoint that the shelf has covered stays covered by an input that's there, even if testers
@@ -35,6 +21,16 @@ The spec is a short brief. These are the readings that the program takes.
 9. If `check` says "ok", no command finds damage in that shelf as it stands.
 
 ## Other rules
+- All the testers of one shelf are assumed to run the same simulator. It prints one name on each
+  line, and exits with 0. If it crashes, hangs or exits with an error, its list may be cut short, so
+  the input isn't admitted.
+- A promising input is run twice, and only what both runs list counts. That makes it less likely
+  that a lucky small input pushes out a reliable one, and can't rule it out.
+- "Rarely reached" means reached by few runs, counting every run of every tester.
+- A claim is exclusive only while there's something else to claim. With more testers than inputs,
+  they share, and nobody waits.
+- The collection keeps the smallest known input for each checkpoint. That isn't always the fewest
+  inputs that would cover them all.
 - A tie in size goes to the input that was admitted first. An empty input is allowed.
 - A checkpoint's name is trimmed of ASCII whitespace, and empty lines are skipped. A run fails if
   its output isn't UTF-8 or has a NUL or a line of over 131,000 bytes, since Linux couldn't pass
@@ -68,6 +64,7 @@ The spec is a short brief. These are the readings that the program takes.
   the admission is reported. If a crash or an older release left a line out, or the file is deleted,
   the next `offer`, `explore` or `claim` takes the records as they are, and adds it. While there's
   no such file, an input that has no record is reported as damage, and isn't removed.
+- A record that has no checksum yet is trusted, by `check` too.
 - `init` refuses a folder that has other files, and leaves an existing shelf's files as they are.
 - A shelf may lose its empty folders, as it does in git. failures/ can be removed to get new
   examples, though one `explore` saves each kind of failure only once.
