@@ -127,4 +127,5 @@ That's meant for accidents, and won't stop someone who edits the checksums too.
 - Reading the simulator's output, writing and reading records, finding the current claims, counting
   runs and claims, breaking ties in attention, making variations and printing reports.
 
-The largest shelf tested has 100,000 checkpoints and over 1,000 inputs.
+Every command is tested on a shelf of 100,000 checkpoints and over 1,000 inputs, and `offer` and
+`check` on the most that one run may list. Offering that much takes about 1 GB of memory.

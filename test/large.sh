@@ -1,5 +1,6 @@
 #!/bin/sh
 # Runs every command on a shelf of 100,000 checkpoints and 1,000 inputs, and on a 20 MB input.
+# Then it offers the most that one run may list.
 set -eu
 
 # With cat as the simulator, an input is its own list of checkpoints.
@@ -24,3 +25,10 @@ rm -r s
 "$PROGRAM" s claim --tester true
 "$PROGRAM" s explore --run cat --runs 200 --seed 1 > /dev/null
 "$PROGRAM" s check --run cat
+rm -r s
+
+"$PROGRAM" s init
+most='seq -f %0100.0f 1000000'
+"$PROGRAM" s offer --run "sh -c '$most | sed 1s/^/x/'" --timeout 1m all | grep too-many-checkpoints
+"$PROGRAM" s offer --run "$most" --timeout 1m all
+"$PROGRAM" s check --run "$most" --timeout 1m | grep -F '1,000,000 checkpoints'
