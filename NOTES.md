@@ -1,16 +1,18 @@
 # Notes
 
 ## Open questions about the spec
-- **Are the invisible marks U+200E, U+200F and U+061C escaped in a name?** Yes, in every command.
-  The tables would otherwise leave them out, and different names would print alike.
+- **What if testers admit inputs faster than a recheck can run them?** The recheck goes on until it
+  has caught up, however long that takes. It can't end sooner without making them wait for its runs,
+  or leaving some of their inputs out. Stopping the testers lets it finish.
 
 ## Rules that must always hold
-1. A checkpoint that the shelf has covered stays covered by an input that's there, even if testers
+1. A checkpoint stays on the shelf, held by an input that's there, even if testers and rechecks
    replace inputs at the same time, or are killed, or the power fails.
 2. Exactly one input has the credit for first reaching each checkpoint, and it never loses it.
-3. An input is admitted if, and only if, it reaches a new checkpoint, or reaches a known one with
-   fewer bytes than any input before it.
-4. An input stays in the collection only while it's the smallest for some checkpoint.
+3. An input is admitted if, and only if, it reaches a new or stale checkpoint, or reaches another
+   with fewer bytes than its holder. A checkpoint passes to a larger input only while it's stale, or
+   by a recheck.
+4. An input stays in the collection only while it holds some checkpoint, which may be a stale one.
 5. The record of which input led to which is never rewritten, and goes back to a starting input
    even through inputs that have been replaced.
 6. A tester is never sent to a checkpoint that somebody is exploring while another is free, and
@@ -19,11 +21,16 @@
 8. A tester that gives up never takes the lock from another, and leaves the shelf whole, with all of
    its coverage and credit.
 9. If `check` says "ok", no command finds damage in that shelf as it stands.
+10. When a recheck takes effect, every checkpoint that an input in the collection reached is held by
+    the smallest such input, and just the others are stale.
+11. A recheck never drops a checkpoint, moves a credit or rewrites history.
+12. Its changes to checkpoints take effect all together or not at all, even if it's killed or races
+    with testers or another recheck. No tester waits for its runs.
 
 ## Other rules
-- All the testers of one shelf are assumed to run the same simulator. It prints one name on each
-  line, and exits with 0. If it crashes, hangs or exits with an error, its list may be cut short, so
-  the input isn't admitted.
+- All the testers of one shelf are assumed to run the same simulator at any one time. It prints one
+  name on each line, and exits with 0. If it crashes, hangs or exits with an error, its list may be
+  cut short, so the input isn't admitted.
 - A promising input is run twice, and only what both runs list counts. That makes it less likely
   that a lucky small input pushes out a reliable one, and can't rule it out.
 - "Rarely reached" means reached by few runs, counting every run of every tester.
@@ -35,25 +42,26 @@
 - A checkpoint's name is trimmed of ASCII whitespace, and empty lines are skipped. A run fails if
   its output isn't UTF-8 or has a NUL or a line of over 131,000 bytes, since Linux couldn't pass
   such a name to a tester. It also fails if it leaves a process running, which is then killed.
+- The invisible marks U+200E, U+200F and U+061C are escaped in a name, in every command.
 - A run that times out, is killed, exits with an error or leaves a process running is reported as
   that, whatever it printed. Otherwise the first fault in its output is the one that's reported.
 - A checkpoint's *attention* is the runs that reached it, plus 100 for each time it was claimed.
   The one with the least is claimed next, and a tie goes to the oldest.
 - A claim is on a checkpoint, and outlasts the replacement of its input.
-- A suspended tester keeps its claim. If it has the shelf's lock just then, every `offer`, `explore`
-  and `claim` waits until it's resumed or killed, and says so after 10 s. Only `explore --for` ever
-  gives up. It has given that notice by then, and prints no totals.
+- A suspended tester keeps its claim. If it has the shelf's lock just then, every `offer`, `explore`,
+  `claim` and `recheck` waits until it's resumed or killed, and says so after 10 s. Only
+  `explore --for` ever gives up. It has given that notice by then, and prints no totals.
 - A run that fails is tried once more if its tester was suspended meanwhile. A pause with no signal,
   as in a frozen cgroup, is only noticed if it ends over 2 s after the run's `--timeout`.
-- `status`, `checkpoints`, `history` and `check` never wait for a tester, or hold one up. `status`
-  may leave out a claim that begins or ends while it looks.
+- `status`, `checkpoints`, `history`, `check` and `recheck --dry-run` never wait for a tester, or
+  hold one up. `status` may leave out a claim that begins or ends while it looks.
 - Runs are added to the shared counts at the end of a turn or an `offer`, or sooner if together they
   have listed more than one run may. So a tester that's killed loses its latest, as does an `offer`
   that stops early. The second run of a promising input isn't counted, and nor is a failed run.
   Deleting the file `tallies` starts the counts again.
 - On an empty shelf, `explore` varies the empty input, and `claim` fails.
 - A replaced input's bytes are deleted, and its record stays. A crash or a failed write can leave
-  an extra file in inputs/, which the next `offer`, `explore` or `claim` removes.
+  an extra file in inputs/, which the next `offer`, `explore`, `claim` or `recheck` removes.
 - At Ctrl-C, SIGTERM or SIGHUP, a tester finishes the admission that it has begun, if that takes
   under 5 s. A second Ctrl-C counts as a crash.
 - A shelf whose records or inputs are found missing or edited is reported as damaged, and isn't
@@ -61,9 +69,9 @@
 - `check` also fails if the lock file or a subfolder is something else, such as a link. It doesn't
   try whether its user may write to the shelf.
 - A record is known to be missing or edited by its line in `records.sha256`, which is written before
-  the admission is reported. If a crash or an older release left a line out, or the file is deleted,
-  the next `offer`, `explore` or `claim` takes the records as they are, and adds it. While there's
-  no such file, an input that has no record is reported as damage, and isn't removed.
+  the admission or recheck is reported. If a crash or an older release left a line out, or the file
+  is deleted, the next writer takes the records as they are, and adds it. While there's no such
+  file, an input that has no record is reported as damage, and isn't removed.
 - A record that has no checksum yet is trusted, by `check` too.
 - `init` refuses a folder that has other files, and leaves an existing shelf's files as they are.
 - A shelf may lose its empty folders, as it does in git. failures/ can be removed to get new
@@ -71,7 +79,17 @@
 - No link inside a shelf is followed. A shelf can't be changed through a link that leads out of the
   temporary folder, so name it by its real path there.
 - The exit code is 2 for a wrong command line, and 1 for any other failure. That includes an `offer`
-  in which any run failed, an `explore` in which all did, and a `check` that found a fault. An
-  input that gains nothing isn't a failure. `claim` passes on its tester's code.
+  or a `recheck` in which any run failed, an `explore` in which all did, and a `check` that found a
+  fault. An input that gains nothing isn't a failure. `claim` passes on its tester's code.
 - `offer` stops at a file that it can't read, and keeps what it has already admitted.
 - A tester that gets SIGKILL leaves its scratch folder in the temporary folder.
+- A recheck doesn't give a second run to an input whose first has failed. The checkpoints that an
+  input finds are in the order of its first run.
+- An input that's replaced during a recheck wins no checkpoint and adds to no count. If it had
+  already failed, that's still reported, and its copy is still kept.
+- A recheck that changes no checkpoint leaves the records and the counts as they are, and still
+  keeps copies of the inputs that failed. One that's stopped early may leave such copies too.
+- When a recheck starts the counts again, testers drop the runs that they had yet to add. A claim
+  that's being held goes on.
+- A recheck that changes a checkpoint has a record of its own, so from then on a record's number
+  isn't its input's id. Releases from before `recheck` say that it "can't be read as a record".
