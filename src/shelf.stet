@@ -11,9 +11,14 @@ pub data Checkpoint {
   number: Size,
   // The input that has the credit for reaching it first.
   first: InputId,
-  // The smallest input that reaches it, or the earliest of those if there's a tie.
+  // The smallest input known to reach it, or the earliest of those if there's a tie.
   holder: InputId,
+  // No input reached it at the last recheck, and none has since. `holder` is the last that did.
+  is_stale: Bool = false,
 }
+
+// What a recheck does to one checkpoint.
+pub type Change = held_by(InputId) | stale
 
 pub type Refusal = unknown_parent | nothing_gained
 
@@ -26,13 +31,18 @@ pub Refusal is Shown {
   }
 }
 
+// A change names an input that isn't on record, or makes an unknown checkpoint stale.
+pub data ImpossibleChange {}
+
 pub type Shelf {
   pub readonly inputs: List<Input> = [],
   pub readonly checkpoints: Map<Text, Checkpoint> = Map(),
+  // How many rechecks have changed it.
+  pub readonly rechecks: Size = 0,
 }
-  // Every checkpoint is credited to an admitted input, and held by that one or a later one.
+  // Every checkpoint is credited to an admitted input, and held by one.
   claim every _, checkpoint in @checkpoints {
-    checkpoint.first <= checkpoint.holder <= @inputs.size
+    checkpoint.first <= @inputs.size and checkpoint.holder <= @inputs.size
   }
   // No two checkpoints have the same number, so no two share a tally.
   claim is_numbered(@checkpoints)
@@ -40,15 +50,22 @@ pub type Shelf {
   claim every index, input in @inputs {
     if input.parent is some(parent) { parent <= index }
   }
-  claim every method { only_improves(old self, self) }
+  claim every method { forgets_nothing(old self, self) }
+  claim every method { @rechecks > old @rechecks or only_improves(old self, self) }
 
-// Nothing is forgotten or rewritten, no credit moves, and no holder gives way to a larger input.
-spec fn only_improves(before: Shelf, after: Shelf) -> Bool {
+// No input or checkpoint is dropped, no history is rewritten, and no credit moves.
+spec fn forgets_nothing(before: Shelf, after: Shelf) -> Bool {
   after.inputs.starts_with(before.inputs) and every name, was in before.checkpoints {
+    after.checkpoints.get(name) is some(now) and now.first == was.first and now.number == was.number
+  }
+}
+
+// No checkpoint turns stale, and only one that was stale passes to a larger input.
+spec fn only_improves(before: Shelf, after: Shelf) -> Bool {
+  every name, was in before.checkpoints {
     after.checkpoints.get(name) is some(now)
-      and now.first == was.first
-      and now.number == was.number
-      and size_of(after, now.holder) <= size_of(before, was.holder)
+      and (was.is_stale
+        or (not now.is_stale and size_of(after, now.holder) <= size_of(before, was.holder)))
   }
 }
 
@@ -60,15 +77,15 @@ spec fn is_numbered(checkpoints: Map<Text, Checkpoint>) -> Bool {
   }
 }
 
-spec fn size_of(shelf: Shelf, id: Int) -> Int { shelf.inputs.get(id - 1)?.size else 0 }
+pub spec fn size_of(shelf: Shelf, id: Int) -> Int { shelf.inputs.get(id - 1)?.size else 0 }
 
-// An input of this size would add the checkpoint, or reach it with fewer bytes.
+// An input of this size would add the checkpoint, restore it, or reach it with fewer bytes.
 pub spec fn is_gain(shelf: Shelf, name: Str, size: Int) -> Bool {
   known = shelf.checkpoints.get(name) else return true
-  size < size_of(shelf, known.holder)
+  known.is_stale or size < size_of(shelf, known.holder)
 }
 
-// So a tester can turn an input down by an old view of the shelf, without taking the lock.
+// So between rechecks, a tester can turn an input down by an old view of the shelf, with no lock.
 pub proof fn no_gain_appears_later(earlier: Shelf, later: Shelf, name: Text, size: Int) {
   require only_improves(earlier, later)
 
@@ -95,7 +112,7 @@ pub fn Shelf.gains(self, size: Size, reached: [Text]) -> List<Text> {
 
 fn Shelf.is_gained(self, name: Str, size: Size) -> Bool {
   known = @checkpoints.get(name) else return true
-  size < @input(known.holder).size
+  known.is_stale or size < @input(known.holder).size
 }
 
 // Admits an input that reached these checkpoints, or fails with a Refusal.
@@ -104,6 +121,7 @@ pub fn Shelf.admit(edit self, take input: Input, reached: [Text]) -> InputId {
     == old ((input.parent else 0) <= @inputs.size
       and any name in reached { is_gain(self, name, input.size) })
   claim if fails { identical(self, old self) }
+  claim @rechecks == old @rechecks
   claim if succeeds {
     @inputs == old @inputs + [old input] and result == @inputs.size
   }
@@ -112,7 +130,7 @@ pub fn Shelf.admit(edit self, take input: Input, reached: [Text]) -> InputId {
   claim if succeeds {
     every name: Text {
       if reached.has(name) and is_gain(old self, name, old input.size) {
-        @checkpoints.get(name)?.holder == result
+        @checkpoints.get(name) is some(now) and now.holder == result and not now.is_stale
       } else {
         @checkpoints.get(name) == (old @checkpoints).get(name)
       }
@@ -147,9 +165,15 @@ fn hand_over(edit checkpoints: Map<Text, Checkpoint>, names: [Text], id: InputId
     invariant is_handed_over(old checkpoints, checkpoints, names[..done], id)
     invariant is_numbered(checkpoints)
 
-    fresh = Checkpoint { number: checkpoints.size, first: id, holder: id }
-    checkpoints.get_or_insert(name, fresh).holder = id
+    set_holder(edit checkpoints, name, id)
   }
+}
+
+fn set_holder(edit checkpoints: Map<Text, Checkpoint>, name: Str, id: InputId) {
+  fresh = Checkpoint { number: checkpoints.size, first: id, holder: id }
+  edit checkpoint = checkpoints.get_or_insert(name, fresh)
+  checkpoint.holder = id
+  checkpoint.is_stale = false
 }
 
 spec fn is_handed_over(
@@ -159,13 +183,55 @@ spec fn is_handed_over(
   id: InputId,
 ) -> Bool {
   every name: Text {
-    if not names.has(name) {
-      after.get(name) == before.get(name)
-    } else if before.get(name) is some(was) {
-      after.get(name) == Checkpoint { ..was, holder: id }
+    if names.has(name) {
+      is_changed(before.get(name), after.get(name), :held_by(id))
     } else {
-      after.get(name) is some(now) and now.first == id and now.holder == id
+      after.get(name) == before.get(name)
     }
+  }
+}
+
+// The checkpoint has had this change and no other. If it's new, its holder has the credit.
+spec fn is_changed(before: Checkpoint?, after: Checkpoint?, change: Change) -> Bool {
+  match change {
+    :stale => before is some(was) and after == Checkpoint { ..was, is_stale: true }
+    :held_by(id) => if before is some(was) {
+      after == Checkpoint { ..was, holder: id, is_stale: false }
+    } else {
+      after is some(now) and now.first == id and now.holder == id and not now.is_stale
+    }
+  }
+}
+
+// Makes all of a recheck's changes, or none. New checkpoints are numbered in the order given.
+pub fn Shelf.apply(edit self, changes: Map<Text, Change>) {
+  claim succeeds == old (every name, change in changes { @allows(name, change) })
+  claim if fails { identical(self, old self) }
+  claim @inputs == old @inputs
+  claim if succeeds {
+    every name: Text {
+      if changes.get(name) is some(change) {
+        is_changed((old @checkpoints).get(name), @checkpoints.get(name), change)
+      } else {
+        @checkpoints.get(name) == (old @checkpoints).get(name)
+      }
+    }
+  }
+
+  if not changes.all((name, change) => @allows(name, change)) { fail ImpossibleChange {} }
+  @rechecks += 1
+  for name, change in changes {
+    match change {
+      :held_by(id) => set_holder(edit @checkpoints, name, id)
+      :stale => @checkpoints[name].is_stale = true
+    }
+  }
+}
+
+fn Shelf.allows(self, name: Str, change: Change) -> Bool {
+  match change {
+    :held_by(id) => @has_input(id)
+    :stale => @checkpoints.has(name)
   }
 }
 

@@ -21,6 +21,36 @@ test "a tie, an empty list and an unknown parent are refused" {
   expect shelf.admit(sized(0, 2), ["b"]) fails :unknown_parent
 }
 
+test "a recheck may pass a checkpoint to an older and larger input, and the credit stays" {
+  var shelf = Shelf.new()
+  _ = shelf.admit(sized(9), ["a"])
+  _ = shelf.admit(sized(5), ["b"])
+  shelf.apply(Map.of_pairs([("b", Change.held_by(1)), ("c", Change.held_by(1))]))
+  expect shelf.checkpoints["b"] == Checkpoint { number: 1, first: 2, holder: 1 }
+  expect shelf.checkpoints["c"] == Checkpoint { number: 2, first: 1, holder: 1 }
+  expect shelf.kept() == Set.of([1]) and shelf.next_id() == 3
+}
+
+test "a stale checkpoint keeps its holder until an input of any size takes it over" {
+  size = each(0, 5, 9)
+  var shelf = Shelf.new()
+  _ = shelf.admit(sized(5), ["a"])
+  shelf.apply(Map.of_pairs([("a", Change.stale)]))
+  expect shelf.kept() == Set.of([1])
+  expect shelf.admit(sized(size), ["a"]) == 2
+  expect shelf.checkpoints["a"] == Checkpoint { number: 0, first: 1, holder: 2 }
+  expect shelf.admit(sized(size), ["a"]) fails :nothing_gained
+}
+
+test "no change is made if one is impossible" {
+  var shelf = Shelf.new()
+  _ = shelf.admit(sized(5), ["a"])
+  before = copy shelf
+  changes: Map<Text, Change> = Map.of_pairs([("a", :stale), ("b", each(:stale, :held_by(2)))])
+  expect shelf.apply(changes) fails ImpossibleChange {}
+  expect shelf == before
+}
+
 type Place = a | b | c | d
 data Offer { size: SmallSize, reached: List<Place> }
 type SmallSize = Size where it <= 5
