@@ -1,4 +1,5 @@
 // The rules of the shelf: which inputs it admits, which it keeps, and who gets the credit.
+import json { Json }
 
 // Inputs are numbered from 1, in the order that they were admitted.
 pub type InputId = Int where it >= 1
@@ -19,6 +20,7 @@ pub data Checkpoint {
 
 // What a recheck does to one checkpoint.
 pub type Change = held_by(InputId) | stale
+pub Change is Json
 
 pub type Refusal = unknown_parent | nothing_gained
 
@@ -228,19 +230,21 @@ pub fn Shelf.apply(edit self, changes: Map<Text, Change>) {
   }
 }
 
-fn Shelf.allows(self, name: Str, change: Change) -> Bool {
+pub fn Shelf.allows(self, name: Str, change: Change) -> Bool {
   match change {
     :held_by(id) => @has_input(id)
     :stale => @checkpoints.has(name)
   }
 }
 
+pub spec fn is_kept(shelf: Shelf, id: InputId) -> Bool {
+  any _, checkpoint in shelf.checkpoints { checkpoint.holder == id }
+}
+
 // Returns the inputs that make up the collection. The rest have been replaced.
 pub fn Shelf.kept(self) -> Set<InputId> {
   claim every _, checkpoint in @checkpoints { result.has(checkpoint.holder) }
-  claim every id in result {
-    any _, checkpoint in @checkpoints { checkpoint.holder == id }
-  }
+  claim every id in result { is_kept(self, id) }
 
   var kept = Set<InputId>()
   for _, checkpoint in @checkpoints { kept.add(checkpoint.holder) }

@@ -1,21 +1,21 @@
 // The shelf as a folder that many processes share.
 //
 //     shelf.lock           marks the folder as a shelf, and is locked by whoever changes it
-//     records/000007.json  why input 7 was admitted. A record is never changed or removed
+//     records/000007.json  the 7th admission or recheck. A record is never changed or removed
 //     records.sha256       a checksum for each record, so that a lost or edited one is noticed
-//     inputs/000007        its bytes, until it has been replaced
+//     inputs/000007        the bytes of input 7, until it has been replaced
 //     failures/exit-3      the first variation that made the simulator fail in that way
 //     claims/, tallies     see claims.stet and tallies.stet
 //
 // Saving a record is the one step that admits an input. The input's file is saved before that. The
 // record's checksum is added after, and only then are the files that it replaces removed. So a
-// crash can only leave too many inputs, or too few checksums.
+// crash can only leave too many inputs, or too few checksums. A recheck takes effect the same way.
 import file_trees
 import io
 import json { Json }
 import tasks
 import ./checksums { fingerprint }
-import ./shelf { Input, InputId, Refusal, Shelf, is_gain }
+import ./shelf { Change, Input, InputId, Refusal, Shelf, is_gain, is_kept }
 
 const lock_name = "shelf.lock"
 const checksums_file = "records.sha256"
@@ -24,9 +24,16 @@ const subfolders: List<Text> = ["records", "inputs", "claims", "failures"]
 // A wait for the lock that's shorter than this is never mentioned, or given up.
 const patience = 10s
 
-// `gained` lists the checkpoints that the input added or reached with fewer bytes.
+// `gained` lists the checkpoints that the input added, restored or reached with fewer bytes.
 data Record { input: Input, gained: List<Text> }
 Record is Json { is_saved = true }
+
+// This is numbered among the admissions, so that a release which doesn't know of rechecks meets it,
+// can't read it and stops, even if it's already running.
+data RecheckRecord { recheck: Map<Text, Change> }
+RecheckRecord is Json { is_saved = true }
+
+type Event = admission(Record) | recheck(RecheckRecord)
 
 pub type Problem = not_a_shelf | not_empty | gave_up | damaged(file: Text, why: Literal)
 
@@ -48,6 +55,8 @@ pub type Store {
   pub readonly shelf: Shelf,
   last_record: List<u8> = [],
   checksums: List<u8> = [],
+  // The number of each input's record.
+  admission_numbers: List<Int> = [],
   deadline: MonotonicTime = MonotonicTime.distant_future(),
 }
 
@@ -89,16 +98,28 @@ fn load(take folder: io.Folder) -> Store {
   // The next input may be waiting for its record, or may have been left by a crash. But only the
   // checksums can tell that from an input that has lost its record.
   next = store.shelf.next_id()
-  if listed.any(id => id >= next)
+  if listed.any(number => number > store.record_count())
       or present.any(id => id > next)
       or (present.has(next) and not store.folder.exists(checksums_file)) {
-    fail Problem.damaged(record_file(next), "is missing")
+    fail Problem.damaged(store.next_record_file(), "is missing")
   }
 
   store
 }
 
-fn record_file(id: InputId) -> Text { "records/{id.zero_pad(6)}.json" }
+fn record_file(number: Int) -> Text { "records/{number.zero_pad(6)}.json" }
+
+fn Store.record_count(self) -> Int { @shelf.inputs.size + @shelf.rechecks }
+
+fn Store.next_record_file(self) -> Text { record_file(@record_count() + 1) }
+
+fn parse_record(saved: [u8]) -> Event? {
+  record = json.decode_saved<Record>(saved) catch _ {
+    return :recheck(json.decode_saved<RecheckRecord>(saved) catch _ { return none })
+  }
+
+  :admission(record)
+}
 
 pub fn input_file(id: InputId) -> Text { "inputs/{id.zero_pad(6)}" }
 
@@ -128,27 +149,34 @@ pub fn Store.catch_up(edit self) {
   listed = @read_if_there(checksums_file) else []
   expected = checksums.parse(listed.strip_prefix(@checksums) else listed)
   loop {
-    file = record_file(@shelf.next_id())
+    file = @next_record_file()
     saved = @read_if_there(file) else {
       if expected.has(file) { fail Problem.damaged(file, "is missing") }
       return
     }
 
-    record = json.decode_saved<Record>(saved) catch _ {
-      fail Problem.damaged(file, "can't be read as a record")
-    }
-
+    event = parse_record(saved) else fail Problem.damaged(file, "can't be read as a record")
     found = fingerprint(saved)
     if expected.get(file) is some(checksum) and checksum != found {
       fail Problem.damaged(file, "doesn't match its checksum")
     }
 
-    _ = @shelf.admit(record.input, record.gained) catch _ {
+    @replay(event) catch _ {
       fail Problem.damaged(file, "doesn't follow from the records before it")
     }
 
     @last_record = saved
     @checksums.extend(checksums.line(file, found))
+  }
+}
+
+fn Store.replay(edit self, take event: Event) {
+  match event {
+    :admission(record) => {
+      _ = @shelf.admit(record.input, record.gained)
+      @admission_numbers.push(@record_count())
+    }
+    :recheck(record) => @shelf.apply(record.recheck)
   }
 }
 
@@ -170,10 +198,9 @@ pub fn Store.lock(edit self) -> io.File {
   }
 
   // Someone may have emptied the folder and begun a new shelf in it.
-  if InputId.of(@shelf.inputs.size) is some(last) {
-    if @read_if_there(record_file(last)) != @last_record {
-      fail Problem.damaged(record_file(last), "has changed since it was read")
-    }
+  last = @record_count()
+  if last > 0 and @read_if_there(record_file(last)) != @last_record {
+    fail Problem.damaged(record_file(last), "has changed since it was read")
   }
 
   @catch_up()
@@ -271,7 +298,34 @@ fn Store.save_record(self, id: InputId, record: Record) {
   proved require not record.gained.is_empty()
   proved require every name in record.gained { is_gain(@shelf, name, record.input.size) }
 
-  @folder.save_new(record_file(id), "{json.encode(record)}\n")
+  @folder.save_new(@next_record_file(), "{json.encode(record)}\n")
+}
+
+// Makes a recheck's changes. The caller has held the lock since it worked them out.
+pub fn Store.apply(edit self, changes: Map<Text, Change>) {
+  // The record will be readable, and gives no checkpoint to an input whose file has been removed.
+  proved require every name, change in changes {
+    @shelf.allows(name, change) and if change is :held_by(id) { is_kept(@shelf, id) }
+  }
+
+  claim before Store.save_recheck(_, saved) { identical(saved, changes) }
+  claim if succeeds { Store.save_recheck.calls.size == 1 }
+  claim before Store.remove_input(_, _) {
+    Store.save_recheck returned _
+      and after Store.save_recheck(_, _) returned _ { Store.save_checksums returned _ }
+  }
+
+  as_cleanup(() => {
+    @save_recheck(changes)
+    @catch_up()
+    @save_checksums()
+    @remove_unkept()
+  })
+}
+
+fn Store.save_recheck(self, changes: Map<Text, Change>) {
+  record = RecheckRecord { recheck: changes }
+  @folder.save_new(@next_record_file(), "{json.encode(record)}\n")
 }
 
 // Removes the inputs that have been replaced, and one that was never admitted or is half saved. The
@@ -285,7 +339,7 @@ fn Store.remove_unkept(self) {
   }
 
   if present.any(id => id > @shelf.next_id()) {
-    fail Problem.damaged(record_file(@shelf.next_id()), "is missing")
+    fail Problem.damaged(@next_record_file(), "is missing")
   }
 
   for id in present {
@@ -329,7 +383,10 @@ pub fn Store.read_input(edit self, id: InputId) -> List<u8>? {
 
   // The record may have been edited before it had a checksum.
   if bytes.size != @shelf.input(id).size {
-    fail Problem.damaged(record_file(id), "has the wrong size for its input")
+    fail Problem.damaged(
+      record_file(@admission_numbers[id - 1]),
+      "has the wrong size for its input",
+    )
   }
 
   bytes

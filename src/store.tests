@@ -220,3 +220,62 @@ test "a process that knew an earlier shelf can't write to a new one in the same 
     "has changed since it was read",
   )
 }
+
+// Input 1 has taken b from input 2 and found d, and c is stale.
+fn rechecked_store() -> Store {
+  var store = new_store()
+  _ = store.add("large", ["a"])
+  _ = store.add("x", ["b"])
+  _ = store.add("y", ["c"])
+  _lock = store.lock()
+  store.apply(Map.of_pairs([("b", :held_by(1)), ("c", :stale), ("d", :held_by(1))]))
+  store
+}
+
+test "a recheck reaches other processes, removes what it replaced and uses up no id" {
+  var early = new_store()
+  store = rechecked_store()
+  expect io.list_names("s/inputs") == ["000001", "000003"]
+  expect open_to_read("s").shelf == store.shelf
+  expect early.add("larger", ["b", "c"]) == 4
+  expect io.list_names("s/inputs") == ["000001", "000004"]
+  expect open_to_edit("s").shelf == early.shelf
+}
+
+test "a recheck's record is where older releases look next, and isn't one that they can read" {
+  _ = rechecked_store()
+  saved = io.read_text("s/records/000004.json")
+  expect saved == `{"recheck":{"b":{"held_by":1},"c":"stale","d":{"held_by":1}}}` + "\n"
+  expect json.decode_saved<Record>(saved) fails json.Error { .. }
+}
+
+test "a recheck's record that's lost or edited is noticed, and nothing is removed" {
+  _ = rechecked_store()
+  file = "records/000004.json"
+  if each(false, true) {
+    io.remove("s/records/000004.json")
+    expect open_to_edit("s") fails Problem.damaged(file, "is missing")
+  } else {
+    edit_file("s/records/000004.json", `"stale"`, `{"held_by":4}`)
+    expect open_to_edit("s") fails Problem.damaged(file, "doesn't match its checksum")
+    io.remove("s/records.sha256")
+    expect open_to_edit("s") fails Problem.damaged(
+      file,
+      "doesn't follow from the records before it",
+    )
+  }
+
+  expect io.list_names("s/inputs") == ["000001", "000003"]
+}
+
+test "after a recheck, a wrong size is still blamed on the input's own record" {
+  var store = rechecked_store()
+  _ = store.add("xxxxx", ["e"])
+  io.remove("s/records.sha256")
+  edit_file("s/records/000005.json", `"size":5`, `"size":1`)
+  store = open_to_edit("s")
+  expect store.read_input(4) fails Problem.damaged(
+    "records/000005.json",
+    "has the wrong size for its input",
+  )
+}
