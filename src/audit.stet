@@ -43,7 +43,7 @@ fn holdings_after(store: Store, last_checked: Int) -> Map<InputId, List<Text>> {
 fn reaches_all(simulator: Simulator, id: InputId, bytes: [u8], names: [Text]) -> Bool {
   match simulator.run(bytes) {
     :failed(failure, _) => {
-      io.write_stdout("input {id}: the command failed ({failure.label()})\n")
+      io.write_stdout(reports.failure(id, failure))
       false
     }
     :reached(listed) => {

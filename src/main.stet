@@ -10,6 +10,7 @@ import ./audit
 import ./claims
 import ./command { CommandLine }
 import ./explorer { Explorer, Plan }
+import ./recheck { Recheck }
 import ./reports
 import ./shelf { InputId, Refusal }
 import ./simulator { Simulator }
@@ -31,6 +32,7 @@ type Action =
   | checkpoints  // list the checkpoints, with the rarest first
   | history(id: InputId?)  // list the inputs that were admitted, or the ones that led to ID
   | check(CheckOptions)  // check that the collection is intact
+  | recheck(RecheckOptions)  // run the collection again, after the simulator has changed
 
 Action is cli.Cli { lend as "claim" }
 
@@ -83,6 +85,18 @@ data CheckOptions {
 }
 
 CheckOptions is cli.Cli { run as "--run COMMAND", timeout as "--timeout DURATION" }
+
+data RecheckOptions {
+  run: CommandLine,          // lists the checkpoints that an input reaches, one on each line
+  timeout: TimeLimit = 10s,  // the time limit for each run
+  is_dry_run: Bool,          // show what would change, and change nothing
+}
+
+RecheckOptions is cli.Cli {
+  run as "--run COMMAND"
+  timeout as "--timeout DURATION"
+  is_dry_run as "--dry-run"
+}
 
 // What a shell reports for a program that's ended by SIGPIPE, as after `| head`.
 const closed_pipe_code: u8 = 141
@@ -184,6 +198,16 @@ fn check(shelf: Path, scratch_file: Path, options: CheckOptions) -> u8 {
   0
 }
 
+fn recheck(shelf: Path, scratch_file: Path, options: RecheckOptions) -> u8 {
+  opened = if options.is_dry_run { store.open_to_read(shelf) } else { store.open_to_edit(shelf) }
+  simulator = Simulator { command: options.run, timeout: options.timeout, scratch_file }
+  var job = Recheck.new(opened, simulator)
+  result = if options.is_dry_run { job.preview() } else { job.carry_out() }
+  report = result else return io.report(1, "shelf: no input reached a checkpoint")
+  as_cleanup(() => io.write_stdout(report))
+  if job.has_failures() { 1 } else { 0 }
+}
+
 fn with_scratch_file<E>(work: fn(Path) -> u8 fails E) -> u8 {
   io.with_temp_folder(folder => work("{folder}/input"))
 }
@@ -211,6 +235,7 @@ fn run(shelf: Path, action: Action) -> u8 {
     :checkpoints => checkpoints(shelf)
     :history(id) => history(shelf, id)
     :check(options) => with_scratch_file(file => check(shelf, file, options))
+    :recheck(options) => with_scratch_file(file => recheck(shelf, file, options))
   }
 }
 

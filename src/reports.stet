@@ -1,7 +1,9 @@
 // What the commands print about a shelf.
 import unicode
 import ./claims { Claim }
-import ./shelf { InputId, Shelf }
+import ./findings { Outcome }
+import ./shelf { Change, Checkpoint, InputId, Shelf }
+import ./simulator { Failure }
 import ./tallies { Tallies }
 
 // Returns an input's ancestors and the input itself, oldest first.
@@ -79,7 +81,7 @@ pub fn checkpoints(shelf: Shelf, tallies: Tallies) -> Text {
       "{tally.claims}",
       "{checkpoint.first}",
       "{checkpoint.holder}",
-      "{shelf.input(checkpoint.holder).size}",
+      if checkpoint.is_stale { "stale" } else { "{shelf.input(checkpoint.holder).size}" },
       escaped(entry.key),
     ])
   }
@@ -91,8 +93,10 @@ pub fn summary(shelf: Shelf) -> Text {
   kept = shelf.kept()
   size = kept.keys().sum(id => shelf.input(id).size)
   covered = shelf.checkpoints.size.with_noun("checkpoint", "checkpoints")
+  stale = shelf.checkpoints.count((_, checkpoint) => checkpoint.is_stale)
+  aside = if stale > 0 { " ({stale.with_commas()} stale)" } else { "" }
   inputs = kept.size.with_noun("input", "inputs")
-  "{covered} covered by {inputs} ({size.with_noun("byte", "bytes")})"
+  "{covered}{aside} covered by {inputs} ({size.with_noun("byte", "bytes")})"
 }
 
 pub fn status(shelf: Shelf, current: [Claim]) -> Text {
@@ -106,4 +110,24 @@ pub fn status(shelf: Shelf, current: [Claim]) -> Text {
   }
 
   "{totals}\n{unicode.format_table(rows, [:left, :right])}"
+}
+
+pub fn failure(id: InputId, kind: Failure) -> Text {
+  "input {id}: the command failed ({kind.label()})\n"
+}
+
+// Has a line for each checkpoint that a recheck changes, and then the summary.
+pub fn recheck(before: Shelf, outcome: Outcome) -> Text {
+  var report = ""
+  for name, change in outcome.changes {
+    report.add("{escaped(name)}: {describe(change, before.checkpoints.get(name))}\n")
+  }
+
+  report + "{summary(outcome.shelf)}\n"
+}
+
+fn describe(change: Change, before: Checkpoint?) -> Text {
+  :held_by(id) = change else return "stale"
+  was = before else return "found by {id}"
+  if was.is_stale { "restored by {id}" } else { "moved from {was.holder} to {id}" }
 }

@@ -59,6 +59,16 @@ pub fn Simulator.run(self, input: [u8]) -> Outcome {
   if outcome is :failed(_, _) and was_suspended { @run_once(input) } else { outcome }
 }
 
+// Returns what two runs both list, in the order of the first, or else the first failure.
+pub fn Simulator.run_twice(self, input: [u8]) -> Outcome {
+  first = @run(input)
+  :reached(names) = first else return first
+  second = @run(input)
+  :reached(listed) = second else return second
+  again = Set.of(listed)
+  :reached(names.filter(name => again.has(name)))
+}
+
 fn Simulator.run_once(self, input: [u8]) -> Outcome {
   (line, start) = @command.prepare(@scratch_file, input)
   var listing = Listing {}

@@ -5,6 +5,7 @@
 //     records.sha256       a checksum for each record, so that a lost or edited one is noticed
 //     inputs/000007        the bytes of input 7, until it has been replaced
 //     failures/exit-3      the first variation that made the simulator fail in that way
+//     failures/input-7     a copy of input 7, which failed in a recheck
 //     claims/, tallies     see claims.stet and tallies.stet
 //
 // Saving a record is the one step that admits an input. The input's file is saved before that. The
@@ -401,4 +402,10 @@ pub fn Store.keep_failure(self, kind: Str, bytes: [u8]) -> Text {
   // If it's busy, another tester is saving one right now.
   @folder.save_new(file, bytes) catch io.Error { reason: :exists | :busy, .. } {}
   file
+}
+
+// Saves a copy of an input that failed in a recheck. The caller holds the lock.
+pub fn Store.keep_failed_input(self, id: InputId, bytes: [u8]) {
+  @folder.make_folders("failures")
+  @folder.save("failures/input-{id}", bytes)
 }

@@ -1,0 +1,76 @@
+// Runs the collection through a simulator that may have changed, and brings the shelf into line.
+import io
+import ./findings { Findings }
+import ./reports
+import ./shelf { InputId }
+import ./simulator { Simulator }
+import ./store { Store }
+
+// `failed` has the bytes of each input that failed, since a tester may yet remove its file.
+pub type Recheck {
+  store: Store,
+  simulator: Simulator,
+  findings: Findings = Findings.new(),
+  failed: Map<InputId, List<u8>> = Map(),
+}
+
+pub fn Recheck.new(take store: Store, take simulator: Simulator) -> Recheck {
+  Recheck { store, simulator }
+}
+
+pub fn Recheck.has_failures(self) -> Bool { not @failed.is_empty() }
+
+// Prints each failure as it comes, and returns the rest of the report. If no input reached
+// anything, it returns none and changes nothing.
+pub fn Recheck.carry_out(edit self) -> Text? {
+  loop {
+    @run_collection()
+
+    // Testers would have to wait for a run that was made with the lock. So if they have admitted
+    // more, it's released again.
+    _lock = @store.lock()
+    if @findings.remaining(@store.shelf).is_empty() { return @take_effect() }
+  }
+}
+
+// Gives the same report as `carry_out`, and changes nothing.
+pub fn Recheck.preview(edit self) -> Text? {
+  @run_collection()
+  reports.recheck(@store.shelf, try @findings.outcome(@store.shelf))
+}
+
+// The caller holds the lock.
+fn Recheck.take_effect(edit self) -> Text? {
+  outcome = try @findings.outcome(@store.shelf)
+  report = reports.recheck(@store.shelf, outcome)
+
+  // The copies come first, since the changes may replace these inputs.
+  for id, bytes in @failed { @store.keep_failed_input(id, bytes) }
+  if not outcome.changes.is_empty() { @store.apply(outcome.changes) }
+  report
+}
+
+// Goes on until it has run every input in the collection, including those admitted meanwhile.
+fn Recheck.run_collection(edit self) {
+  loop {
+    ids = @findings.remaining(@store.shelf)
+    if ids.is_empty() { return }
+    for id in ids {
+      if @store.read_input(id) is some(bytes) { @run_input(id, bytes) }
+    }
+
+    @store.catch_up()
+  }
+}
+
+fn Recheck.run_input(edit self, id: InputId, bytes: [u8]) {
+  match @simulator.run_twice(bytes) {
+    :reached(names) => @findings.add(id, names)
+    :failed(failure, errors) => {
+      @findings.add(id, [])
+      @failed[id] = copy bytes
+      io.write_stdout(reports.failure(id, failure))
+      if not errors.is_blank() { io.print_error(errors.trim_end()) }
+    }
+  }
+}
