@@ -1090,3 +1090,77 @@ test "a dry run doesn't wait for the lock, and gives the same report" {
     expect run_command("s recheck {changed}") == previewed
   })
 }
+
+test "a recheck starts the counts again, with one run for each input that reached a checkpoint" {
+  with_old_shelf(() => {
+    _ = run_command("s claim --tester 'cat \{}'")
+    _ = run_command("s recheck {changed}")
+    expect run_command("s checkpoints").stdout.lines() == [
+      "runs  claims  first  holder  bytes  checkpoint",
+      "   0       0      3       3  stale  idle",
+      "   0       0      4       4  stale  flush",
+      "   1       0      1       1     16  full",
+      "   1       0      1       1     16  wrap",
+      "   1       0      3       3     11  sleep",
+      "   2       0      1       3     11  reset",
+    ]
+
+    remove_file("s/tallies")
+    expect counts() == ["0 0 reset", "0 0 full", "0 0 wrap", "0 0 idle", "0 0 flush", "0 0 sleep"]
+  })
+}
+
+// Returns the columns runs, claims and checkpoint.
+fn counts() -> List<Text> {
+  rows = run_command("s checkpoints").stdout.lines()
+  rows[1..].map(row => {
+    columns = row.words().list()
+    "{columns[0]} {columns[1]} {columns[5]}"
+  })
+}
+
+test "a stale checkpoint is claimed as usual, and a claim outlasts a recheck" {
+  with_old_shelf(() => {
+    _ = start_claim("ann")
+    expect explored() == ["ann 1 wrap"]
+    _ = run_command("s recheck {changed}")
+    expect explored() == ["ann 1 wrap"]
+    expect run_command("s claim --tester 'cat \{}'") == CommandResult { stdout: "reset\nidle\n" }
+    expect counts()[..4] == ["0 1 idle", "0 0 flush", "1 0 full", "1 0 wrap"]
+  })
+}
+
+test "whatever fails, a recheck and its new counts happen completely or not at all" {
+  // One kind of :error kills the simulator. That's its input's failure, and rightly gives another
+  // result. But a lone input then reaches nothing, so there every fault can be tried.
+  has_rivals = each(false, true)
+  with_shelf(["ab-", "b", "c"], () => {
+    _ = run_command(if has_rivals { "s offer {sim} ab- b c" } else { "s offer {sim} ab- ab-" })
+    Exec.register("constant", Script { steps: [:stdout("a\nd\n")] })
+    check_all_or_nothing(
+      "s recheck --run constant",
+      reads: ["s checkpoints", "s history", "s check"],
+      except: if has_rivals { [:error] } else { [] },
+    )
+  })
+}
+
+test "wherever a recheck is killed, no failed input is lost, and the next tester adds to its counts" {
+  run_as_written()  // Shorter tests try these commands on damaged files.
+  with_shelf(["ab-", "b"], () => {
+    _ = run_command("s offer {sim} ab- b")
+    Exec.register("newer", Script { code: 3 })
+    for _ in 0..2 {
+      Exec.register_once("newer", Script { steps: [:stdout("a\nb\n")] })
+    }
+
+    recheck = start_command("s recheck --run newer --timeout 1h")
+    _ = suspend_anywhere(recheck, 200, () => recheck.signal(:kill))
+    expect collection().has("b") or read_file("s/failures/input-2") == "b"
+
+    expect run_command("s offer {sim} ab-").stdout == "ab-: nothing gained\n"
+    has_taken_effect = collection() == ["ab-"]
+    expect counts() == ["2 0 a", if has_taken_effect { "2 0 b" } else { "3 0 b" }]
+    expect files_in_inputs() == files_on_record() and run_command("s check").exit_code == 0
+  })
+}

@@ -5,6 +5,7 @@ import ./reports
 import ./shelf { InputId }
 import ./simulator { Simulator }
 import ./store { Store }
+import ./tallies { Tallies }
 
 // `failed` has the bytes of each input that failed, since a tester may yet remove its file.
 pub type Recheck {
@@ -46,7 +47,14 @@ fn Recheck.take_effect(edit self) -> Text? {
 
   // The copies come first, since the changes may replace these inputs.
   for id, bytes in @failed { @store.keep_failed_input(id, bytes) }
-  if not outcome.changes.is_empty() { @store.apply(outcome.changes) }
+  if not outcome.changes.is_empty() {
+    var counts = Tallies.new()
+    counts.add_runs(outcome.shelf, outcome.runs)
+    tallies.prepare_restart(@store, counts)
+    @store.apply(outcome.changes)
+  }
+
+  as_cleanup(() => tallies.finish_restart(@store))
   report
 }
 

@@ -129,7 +129,7 @@ fn parse_id(name: Str) -> InputId? {
   if name == id.zero_pad(6) { id } else { none }
 }
 
-fn Store.read_if_there(self, file: Str) -> List<u8>? {
+pub fn Store.read_if_there(self, file: Str) -> List<u8>? {
   @folder.read(file) catch io.Error { reason: :missing, .. } { none }
 }
 

@@ -1,7 +1,9 @@
 // How often each checkpoint has been reached and claimed, by all the testers together. The counts
 // only steer the testers, so the shelf's file `tallies` can be deleted to start them again.
+//
+// A recheck also starts them again. It saves its counts in a file of their own before it takes
+// effect, and they're used from that moment, even if it's killed before it can rename the file.
 import bytes { Bytes }
-import io
 import ./shelf { Checkpoint, Shelf }
 import ./store { Problem, Store }
 
@@ -39,10 +41,36 @@ pub fn Tallies.add_runs(edit self, shelf: Shelf, runs: Map<Text, Size>) {
   }
 }
 
+fn file_of_recheck(number: Int) -> Text { "{file}.{number}" }
+
 pub fn load(store: Store) -> Tallies {
-  saved = store.folder.read(file) catch io.Error { reason: :missing, .. } { return Tallies {} }
-  bytes.try_decode<Tallies>(saved) else fail Problem.damaged(file, "can't be read, so delete it")
+  rechecks = store.shelf.rechecks
+  if rechecks > 0 and load_file(store, file_of_recheck(rechecks)) is some(fresh) { return fresh }
+  load_file(store, file) else Tallies {}
+}
+
+fn load_file(store: Store, name: Str) -> Tallies? {
+  saved = try store.read_if_there(name)
+  bytes.try_decode<Tallies>(saved) else fail Problem.damaged(name, "can't be read, so delete it")
 }
 
 // The caller has held the store's lock since it loaded these.
-pub fn save(store: Store, tallies: Tallies) { store.folder.save(file, bytes.encode(tallies)) }
+pub fn save(store: Store, tallies: Tallies) {
+  finish_restart(store)
+  store.folder.save(file, bytes.encode(tallies))
+}
+
+// Saves the counts that the next recheck starts with. The caller holds the lock.
+pub fn prepare_restart(store: Store, tallies: Tallies) {
+  finish_restart(store)
+  store.folder.save(file_of_recheck(store.shelf.rechecks + 1), bytes.encode(tallies))
+}
+
+// Gives the last recheck's counts their usual name, if they haven't got it. The caller holds the
+// lock.
+pub fn finish_restart(store: Store) {
+  rechecks = store.shelf.rechecks
+  if rechecks > 0 and store.folder.exists(file_of_recheck(rechecks)) {
+    store.folder.rename(file_of_recheck(rechecks), file)
+  }
+}
