@@ -3,38 +3,43 @@
 import io
 import ./claims
 import ./reports
-import ./shelf { InputId }
+import ./shelf { Checkpoint, InputId, Shelf }
 import ./simulator { Simulator }
 import ./store { Store }
 import ./tallies
 
 // Reads all that any command does, and fails if it's damaged. With a simulator, it also runs each
-// kept input, and prints a line for each that falls short. Returns true if none did.
+// input that holds a checkpoint that isn't stale, and prints a line for each that falls short.
+// Returns true if none did.
 pub fn check(edit store: Store, simulator: Simulator?) -> Bool {
   store.check_layout()
   _ = tallies.load(store)
   _ = claims.current(store)
 
-  var is_sound = true, checked = 0
+  var is_sound = true, checked = List<Checkpoint>()
 
-  // An input that's replaced before we get to it has a newer one in its place, which comes up in a
-  // later pass.
-  while checked < store.shelf.inputs.size {
-    holdings = holdings_after(store, checked)
-    checked = store.shelf.inputs.size
+  // An input that's replaced before we get to it has another in its place, which comes up in a
+  // later pass. So does a checkpoint that a recheck changes.
+  loop {
+    holdings = unchecked_holdings(store.shelf, checked)
+    if holdings.is_empty() { return is_sound }
+    checked = store.shelf.checkpoints.values()
     for id, names in holdings {
       bytes = store.read_input(id) else continue
+      if names.is_empty() { continue }
       if simulator is some(given) and not reaches_all(given, id, bytes, names) { is_sound = false }
     }
   }
-
-  is_sound
 }
 
-fn holdings_after(store: Store, last_checked: Int) -> Map<InputId, List<Text>> {
+// Returns the holders of the checkpoints that aren't as they were in `checked`, with the names of
+// those that aren't stale. `checked` is in the order of the checkpoints' numbers.
+fn unchecked_holdings(shelf: Shelf, checked: [Checkpoint]) -> Map<InputId, List<Text>> {
   var holdings = Map<InputId, List<Text>>()
-  for name, checkpoint in store.shelf.checkpoints {
-    if checkpoint.holder > last_checked { holdings.get_or_insert(checkpoint.holder, []).push(name) }
+  for name, checkpoint in shelf.checkpoints {
+    if checked.get(checkpoint.number) == checkpoint { continue }
+    edit names = holdings.get_or_insert(checkpoint.holder, [])
+    if not checkpoint.is_stale { names.push(name) }
   }
 
   holdings

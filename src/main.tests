@@ -1164,3 +1164,33 @@ test "wherever a recheck is killed, no failed input is lost, and the next tester
     expect files_in_inputs() == files_on_record() and run_command("s check").exit_code == 0
   })
 }
+
+test "check passes over stale checkpoints, but still looks at their holders' files" {
+  with_old_shelf(() => {
+    _ = run_command("s recheck {changed}")
+    expect run_command("s check {changed}")
+      == CommandResult { stdout: "ok: 6 checkpoints (2 stale) covered by 3 inputs (33 bytes)\n" }
+    expect run_command("s check {cat_lines}")
+      == CommandResult { exit_code: 1, stdout: "input 3: didn't reach sleep\n" }
+
+    write_file("s/inputs/000004", "other\n")
+    result = run_command("s check {changed}")
+    expect result.exit_code == 1 and result.stderr.contains("000004 isn't what was admitted")
+  })
+}
+
+test "check goes back to an older input that a recheck has given a checkpoint meanwhile" {
+  with_shelf(["ab-", "b"], () => {
+    _ = run_command("s offer {sim} ab- b")
+    Exec.register("only_a", Script { steps: [:sleep(5s), :stdout("a\n")] })
+    check = start_command("s check --run only_a")
+    _ = tasks.sleep(1s)
+    Exec.register("newer", Script {})
+    for _ in 0..2 {
+      Exec.register_once("newer", Script { steps: [:stdout("a\nb\n")] })
+    }
+
+    expect run_command("s recheck --run newer").stdout.starts_with("b: moved from 2 to 1\n")
+    expect check.wait_for_exit(1m) == 1 and check.stdout() == "input 1: didn't reach b\n"
+  })
+}
