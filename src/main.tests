@@ -1194,3 +1194,48 @@ test "check goes back to an older input that a recheck has given a checkpoint me
     expect check.wait_for_exit(1m) == 1 and check.stdout() == "input 1: didn't reach b\n"
   })
 }
+
+// Has a recheck find that every input reaches just b.
+fn recheck_as_only_b() {
+  Exec.register("only_b", Script { steps: [:stdout("b\n")] })
+  expect run_command("s recheck --run only_b").stdout.starts_with("a: stale\n")
+}
+
+test "a running offer follows a recheck, and doesn't count its runs from before it" {
+  with_shelf(["ab", "large", "larger"], () => {
+    _ = run_command("s offer {sim} ab")
+    Exec.register("steady", Script { steps: [:sleep(5s), :stdout("a\nb\n")] })
+    ann = start_command("s offer --run steady large larger larger")
+    _ = tasks.sleep(7s)
+    recheck_as_only_b()
+    expect ann.wait_for_exit(1m) == 0
+    expect ann.stdout() == "large: nothing gained\nlarger: admitted as 2\nlarger: nothing gained\n"
+    expect counts() == ["2 0 a", "3 0 b"]
+  })
+}
+
+test "runs from before a recheck aren't counted, even if no good run follows them" {
+  with_shelf(["ab"], () => {
+    _ = run_command("s offer {sim} ab")
+    Exec.register("flaky", Script { code: 3, steps: [:sleep(5s)] })
+    Exec.register_once("flaky", Script { steps: [:stdout("a\nb\n")] })
+    ann = start_command("s offer --run flaky ab ab")
+    _ = tasks.sleep(2s)
+    recheck_as_only_b()
+    expect ann.wait_for_exit(1m) == 1 and counts() == ["0 0 a", "1 0 b"]
+  })
+}
+
+test "a running explorer follows a recheck, and takes a stale checkpoint over" {
+  with_shelf([], () => {
+    write_file("empty", "")
+    Exec.register("both", Script { steps: [:sleep(1s), :stdout("a\nb\n")] })
+    _ = run_command("s offer --run both empty")
+    ann = start_command("s explore --run both --turn 3 --runs 9 --seed 1")
+    _ = tasks.sleep(2500ms)
+    expect ann.stdout() == ""
+    recheck_as_only_b()
+    expect ann.wait_for_exit(1m) == 0 and ann.stdout().starts_with("from 1: admitted as 2")
+    expect ann.stdout().contains("\n2 checkpoints covered by 2 inputs")
+  })
+}

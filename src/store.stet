@@ -146,6 +146,12 @@ pub fn Store.check_layout(self) {
 
 // Reads the records that have been added since the last time. That needs no lock.
 pub fn Store.catch_up(edit self) {
+  // Someone may have emptied the folder and begun a new shelf in it.
+  last = @record_count()
+  if last > 0 and @read_if_there(record_file(last)) != @last_record {
+    fail Problem.damaged(record_file(last), "has changed since it was read")
+  }
+
   // The checksums are read first, since each is written after its record.
   listed = @read_if_there(checksums_file) else []
   expected = checksums.parse(listed.strip_prefix(@checksums) else listed)
@@ -169,6 +175,12 @@ pub fn Store.catch_up(edit self) {
     @last_record = saved
     @checksums.extend(checksums.line(file, found))
   }
+}
+
+// Like `catch_up`, but cheap enough to follow every run, since it reads nothing unless there's
+// news.
+pub fn Store.refresh(edit self) {
+  if @folder.exists(@next_record_file()) { @catch_up() }
 }
 
 fn Store.replay(edit self, take event: Event) {
@@ -196,12 +208,6 @@ pub fn Store.lock(edit self) -> io.File {
     // Even a distant deadline isn't `forever`, for which the library prints a notice of its own.
     time_left = max(@deadline - Clock.monotonic(), 0s)
     lock.lock(wait: time_left) catch io.Error { reason: :busy, .. } { fail Problem.gave_up }
-  }
-
-  // Someone may have emptied the folder and begun a new shelf in it.
-  last = @record_count()
-  if last > 0 and @read_if_there(record_file(last)) != @last_record {
-    fail Problem.damaged(record_file(last), "has changed since it was read")
   }
 
   @catch_up()

@@ -279,3 +279,16 @@ test "after a recheck, a wrong size is still blamed on the input's own record" {
     "has the wrong size for its input",
   )
 }
+
+test "reading on without the lock doesn't graft a new shelf's records onto an earlier one's" {
+  var earlier = new_store()
+  _ = earlier.add("x", ["a"])
+  for name in ["records", "inputs", "records.sha256"] { io.remove_tree("s/{name}") }
+  var fresh = new_store()
+  _ = fresh.add("y", ["b"])
+  _ = fresh.add("z", ["c"])
+  expect earlier.refresh() fails Problem.damaged(
+    "records/000001.json",
+    "has changed since it was read",
+  )
+}

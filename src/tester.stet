@@ -5,13 +5,15 @@ import ./simulator { Failure, Simulator, max_name_bytes, max_names, total_size }
 import ./store { Offer, Store }
 import ./tallies
 
-// `unreported` counts the runs that have reached each checkpoint since the last `report_runs`.
+// `unreported` counts the runs that have reached each checkpoint since the last `report_runs`. They
+// were all made after the same number of `rechecks`.
 pub type Tester {
   name: Text,
   pub readonly store: Store,
   simulator: Simulator,
   unreported: Map<Text, Size> = Map(),
   unreported_bytes: Size = 0,
+  rechecks: Size,
 }
   // However many runs it makes, it keeps no more of their names than two runs may list.
   claim @unreported.size <= 2_000_000 and total_size(@unreported.keys()) <= 200_000_000
@@ -29,7 +31,7 @@ pub fn Verdict.describe(self) -> Text {
 }
 
 pub fn Tester.new(name: Str, take store: Store, take simulator: Simulator) -> Tester {
-  Tester { name, store, simulator }
+  Tester { name, rechecks: store.shelf.rechecks, store, simulator }
 }
 
 // Returns none if the shelf is empty.
@@ -63,9 +65,11 @@ pub fn Tester.try_input(edit self, bytes: [u8], parent: InputId?) -> Verdict {
     :failed(failure, errors) => return :failed(failure, errors)
   }
 
+  @store.refresh()
+  @drop_outdated_runs()
   @count_run(reached)
 
-  // The shelf only improves, so an input that gains nothing over our old view of it needs no lock.
+  // Until the next recheck the shelf only improves, so turning an input down needs no lock.
   if @store.shelf.gains(bytes.size, reached).is_empty() { return :nothing_gained }
 
   // An input that reached a checkpoint by luck mustn't replace one that reaches it every time.
@@ -107,9 +111,18 @@ fn Tester.count_run(edit self, reached: [Text]) {
 pub fn Tester.report_runs(edit self) {
   if @unreported.is_empty() { return }
   _lock = @store.lock()
+  @drop_outdated_runs()
   var shared_counts = tallies.load(@store)
   shared_counts.add_runs(@store.shelf, @unreported)
   tallies.save(@store, shared_counts)
+  @unreported.clear()
+  @unreported_bytes = 0
+}
+
+// A recheck starts the counts again, so the runs from before it are never added to them.
+fn Tester.drop_outdated_runs(edit self) {
+  if @rechecks == @store.shelf.rechecks { return }
+  @rechecks = @store.shelf.rechecks
   @unreported.clear()
   @unreported_bytes = 0
 }
