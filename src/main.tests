@@ -1239,3 +1239,94 @@ test "a running explorer follows a recheck, and takes a stale checkpoint over" {
     expect ann.stdout().contains("\n2 checkpoints covered by 2 inputs")
   })
 }
+
+test "a tester doesn't wait for a recheck's runs, and what it admits is rechecked too" {
+  mode = each("", "--dry-run")
+  with_shelf(["a--", "b--", "c--", "ac"], () => {
+    _ = run_command("s offer {sim} a-- b-- c--")
+    Exec.register("slow", Script { steps: [:sleep(5s), :stdout("a\nb\n")] })
+    Exec.register_once("slow", Script { code: 3, steps: [:sleep(5s)] })
+    recheck = start_command("s recheck --run slow {mode}")
+
+    // This replaces input 1, which is being run, and input 3, which has yet to be.
+    _ = tasks.sleep(1s)
+    expect start_command("s offer {sim} ac").wait_for_exit(1s) == 0
+    expect recheck.wait_for_exit(1m) == 1
+    expect recheck.stdout().lines() == [
+      "input 1: the command failed (exit-3)",
+      "b: moved from 2 to 4",
+      "c: stale",
+      "3 checkpoints (1 stale) covered by 1 input (2 bytes)",
+    ]
+
+    expect read_file("s/failures/input-1") == if mode == "" { "a--" } else { none }
+  })
+}
+
+// Returns the columns first, holder, bytes and checkpoint, in the order of the names.
+fn holders() -> List<Text> {
+  rows = run_command("s checkpoints").stdout.lines()
+  rows[1..].map(row => row.words().list()[2..].join(" ")).sorted_by(row => row.last_bytes(1))
+}
+
+test "wherever a recheck is when a tester offers an input, that input gets all that it should" {
+  run_as_written()  // Shorter tests try these commands on damaged files.
+  with_shelf(["ab--", "bc"], () => {
+    _ = run_command("s offer {sim} ab--")
+
+    // The tester's list leaves out d, so only a recheck of its input can give it that.
+    Exec.register("newer", Script { steps: [:stdout("b\nd\n")] })
+    recheck = start_command("s recheck --run newer --timeout 1h")
+    was_suspended = suspend_anywhere(recheck, 200, () => {
+      _ = start_command("s offer {sim} bc").wait_for_exit(2s)
+    })
+
+    if not was_suspended { return }
+    _ = tasks.sleep(1m)
+    expect recheck.exit_code() == 0 and files_in_inputs() == files_on_record()
+    expect holders()
+      == if recheck.stdout().contains("by 2 inputs") {
+        ["1 1 stale a", "1 2 2 b", "2 2 stale c", "2 2 2 d"]
+      } else {
+        ["1 1 stale a", "1 2 2 b", "2 2 2 c", "1 1 4 d"]
+      }
+  })
+}
+
+test "two rechecks at once act as if one came after the other" {
+  run_as_written()  // Shorter tests try these commands on damaged files.
+  (first, second) = each(("sim \{}", "constant"), ("constant", "sim \{}"), ("constant", "constant"))
+  with_shelf(["ab-", "b", "c"], () => {
+    _ = run_command("s offer {sim} ab- b c")
+    Exec.register("constant", Script { steps: [:stdout("a\nd\n")] })
+    check_concurrent("s recheck --run '{first}'", "s recheck --run '{second}'")
+  })
+}
+
+test "a reader sees the shelf from before a recheck or after it" {
+  run_as_written()  // Shorter tests try these commands on damaged files.
+  reader = each("s history", "s status", "s check", "s recheck --run constant --dry-run")
+  writer = "s recheck --run constant"
+  with_shelf(["ab-", "b", "c"], () => {
+    _ = run_command("s offer {sim} ab- b c")
+    Exec.register("constant", Script { steps: [:stdout("a\nd\n")] })
+    (first, second) = each((reader, writer), (writer, reader))
+    check_concurrent(first, second)
+  })
+}
+
+test "wherever a recheck is asked to stop, it leaves just the collection, and reports any changes" {
+  run_as_written()  // Shorter tests try these commands on damaged files.
+  with_shelf(["ab-", "b", "c"], () => {
+    _ = run_command("s offer {sim} ab- b c")
+    Exec.register("constant", Script { steps: [:stdout("a\n")] })
+    recheck = start_command("s recheck --run constant --timeout 1h")
+    _ = suspend_anywhere(recheck, 240, () => recheck.signal(:int))
+    expect (collection(), recheck.stdout().lines().first())
+      == if holders()[0] == "1 1 3 a" {
+        (["ab-", "b", "c"], none)
+      } else {
+        (["b", "c"], "a: moved from 1 to 2")
+      }
+  })
+}
