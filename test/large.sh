@@ -1,6 +1,6 @@
 #!/bin/sh
 # Runs every command on a shelf of 100,000 checkpoints and 1,000 inputs, and on a 20 MB input.
-# Then it offers the most that one run may list.
+# Then it offers and rechecks the most that one run may list.
 set -eu
 
 # With cat as the simulator, an input is its own list of checkpoints.
@@ -25,6 +25,13 @@ rm -r s
 "$PROGRAM" s claim --tester true
 "$PROGRAM" s explore --run cat --runs 200 --seed 1 > /dev/null
 "$PROGRAM" s check --run cat
+
+# Now every input also reaches 1,000 common checkpoints, and those that it had are renamed.
+renamed="sh -c 'seq 1000; sed s/^/top./'"
+"$PROGRAM" s recheck --run "$renamed" > changes
+[ "$(grep -c '^core/unit/point-[0-9]*: stale$' changes)" = 100000 ]
+[ "$(grep -c '^top.core/unit/point-[0-9]*: found by' changes)" -ge 100000 ]
+"$PROGRAM" s check --run "$renamed"
 rm -r s
 
 "$PROGRAM" s init
@@ -32,3 +39,5 @@ most='seq -f %0100.0f 1000000'
 "$PROGRAM" s offer --run "sh -c '$most | sed 1s/^/x/'" --timeout 1m all | grep too-many-checkpoints
 "$PROGRAM" s offer --run "$most" --timeout 1m all
 "$PROGRAM" s check --run "$most" --timeout 1m | grep -F '1,000,000 checkpoints'
+"$PROGRAM" s recheck --run "seq -f %0100.0f 500001 1500000" --timeout 1m > changes
+tail -n 1 changes | grep -F '1,500,000 checkpoints (500,000 stale)'

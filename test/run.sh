@@ -79,7 +79,7 @@ expect_text err 'left a process running'
 
 # Output that can't be written is an ordinary failure.
 for command in check 'check --run true' 'explore --run true --runs 1' status checkpoints history \
-  'offer --run cat small'; do
+  'offer --run cat small' 'recheck --run cat'; do
   expect_exit 1 sh -c '"$PROGRAM" "$@" > /dev/full' sh s $command
   expect_text err 'the disk is full'
 done
@@ -138,7 +138,7 @@ expect_exit 0 "$PROGRAM" s offer --run true linked
 # Every command refuses a shelf whose last record is lost or edited, and none removes an input.
 expect_damage() {
   for command in check status checkpoints history 'offer --run cat a' 'claim --tester true' \
-    'explore --run cat --runs 1'; do
+    'explore --run cat --runs 1' 'recheck --run cat' 'recheck --run cat --dry-run'; do
     expect_exit 1 "$PROGRAM" damaged $command
     expect_text err "$1"
   done
@@ -176,4 +176,5 @@ umask 002
 expect_exit 0 "$PROGRAM" group init
 expect_exit 0 "$PROGRAM" group offer --run cat bulky small
 expect_exit 1 "$PROGRAM" group explore --run false --runs 1
+expect_exit 0 "$PROGRAM" group recheck --run 'echo c'
 [ -z "$(find group ! -perm -g+rw -o -type d ! -perm -g+xs)" ]
