@@ -84,6 +84,10 @@ pub fn current(store: Store) -> List<Claim> {
 
 // Unless the caller holds the store's lock, this may miss a claim that's made meanwhile.
 fn survey(store: Store) -> Survey {
+  claim if succeeds {
+    every file, _ in result.live { file.starts_with("claims/") }
+  }
+
   var found = Survey {}
   for name in store.names_in("claims") {
     if name.parse_digits(10) is none { continue }

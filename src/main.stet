@@ -199,6 +199,10 @@ fn check(shelf: Path, scratch_file: Path, options: CheckOptions) -> u8 {
 }
 
 fn recheck(shelf: Path, scratch_file: Path, options: RecheckOptions) -> u8 {
+  claim if options.is_dry_run {
+    store.open_to_edit never called and Recheck.carry_out never called
+  }
+
   opened = if options.is_dry_run { store.open_to_read(shelf) } else { store.open_to_edit(shelf) }
   simulator = Simulator { command: options.run, timeout: options.timeout, scratch_file }
   var job = Recheck.new(opened, simulator)

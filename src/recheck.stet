@@ -1,6 +1,6 @@
 // Runs the collection through a simulator that may have changed, and brings the shelf into line.
 import io
-import ./findings { Findings }
+import ./findings { Findings, is_complete }
 import ./reports
 import ./shelf { InputId }
 import ./simulator { Simulator }
@@ -24,6 +24,8 @@ pub fn Recheck.has_failures(self) -> Bool { not @failed.is_empty() }
 // Prints each failure as it comes, and returns the rest of the report. If no input reached
 // anything, it returns none and changes nothing.
 pub fn Recheck.carry_out(edit self) -> Text? {
+  claim before Recheck.take_effect(_) { last Store.lock returned _ }
+
   loop {
     @run_collection()
 
@@ -36,12 +38,38 @@ pub fn Recheck.carry_out(edit self) -> Text? {
 
 // Gives the same report as `carry_out`, and changes nothing.
 pub fn Recheck.preview(edit self) -> Text? {
+  claim never uses files except [files.read, Simulator.run]
+  claim io.File.lock never called
+
   @run_collection()
   reports.recheck(@store.shelf, try @findings.outcome(@store.shelf))
 }
 
 // The caller holds the lock.
 fn Recheck.take_effect(edit self) -> Text? {
+  proved require is_complete(@findings, @store.shelf)
+
+  // No tester waits for a run.
+  claim never uses programs
+
+  // The changes are those worked out for the shelf as it is, and are made if there are any.
+  claim before Store.apply(store, changes) {
+    any Findings.outcome(_, shelf) returned some(outcome) {
+      identical(shelf, store.shelf) and identical(changes, outcome.changes)
+    }
+  }
+
+  claim if succeeds and Store.apply never called {
+    every Findings.outcome(_, _) returned found {
+      if found is some(outcome) { outcome.changes.is_empty() }
+    }
+  }
+
+  // An input that failed isn't removed until it has been copied.
+  claim before Store.apply(_, _) {
+    every id, bytes in old @failed { Store.keep_failed_input(_, id, bytes) returned _ }
+  }
+
   outcome = try @findings.outcome(@store.shelf)
   report = reports.recheck(@store.shelf, outcome)
 
@@ -60,6 +88,11 @@ fn Recheck.take_effect(edit self) -> Text? {
 
 // Goes on until it has run every input in the collection, including those admitted meanwhile.
 fn Recheck.run_collection(edit self) {
+  claim if succeeds { is_complete(@findings, @store.shelf) }
+  claim before Recheck.run_input(_, id, bytes) {
+    last Store.read_input(_, id) returned some(saved) and saved == bytes
+  }
+
   loop {
     ids = @findings.remaining(@store.shelf)
     if ids.is_empty() { return }
@@ -72,6 +105,14 @@ fn Recheck.run_collection(edit self) {
 }
 
 fn Recheck.run_input(edit self, id: InputId, bytes: [u8]) {
+  // It's taken to reach what two runs of its own bytes listed, or nothing if one failed.
+  claim before Simulator.run_twice(_, input) { input == bytes }
+  claim before Findings.add(_, given, names) {
+    given == id
+      and last Simulator.run_twice returned outcome
+      and if outcome is :reached(listed) { names == listed } else { names.is_empty() }
+  }
+
   match @simulator.run_twice(bytes) {
     :reached(names) => @findings.add(id, names)
     :failed(failure, errors) => {

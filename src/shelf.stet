@@ -205,24 +205,39 @@ spec fn is_changed(before: Checkpoint?, after: Checkpoint?, change: Change) -> B
   }
 }
 
+// The checkpoints have had these changes and no others.
+pub spec fn is_applied(
+  before: Map<Text, Checkpoint>,
+  after: Map<Text, Checkpoint>,
+  changes: Map<Text, Change>,
+) -> Bool {
+  every name: Text {
+    if changes.get(name) is some(change) {
+      is_changed(before.get(name), after.get(name), change)
+    } else {
+      after.get(name) == before.get(name)
+    }
+  }
+}
+
 // Makes all of a recheck's changes, or none. New checkpoints are numbered in the order given.
 pub fn Shelf.apply(edit self, changes: Map<Text, Change>) {
   claim succeeds == old (every name, change in changes { @allows(name, change) })
   claim if fails { identical(self, old self) }
   claim @inputs == old @inputs
-  claim if succeeds {
-    every name: Text {
-      if changes.get(name) is some(change) {
-        is_changed((old @checkpoints).get(name), @checkpoints.get(name), change)
-      } else {
-        @checkpoints.get(name) == (old @checkpoints).get(name)
-      }
-    }
-  }
+  claim if succeeds { is_applied(old @checkpoints, @checkpoints, changes) }
 
   if not changes.all((name, change) => @allows(name, change)) { fail ImpossibleChange {} }
   @rechecks += 1
   for name, change in changes {
+    invariant every other: Text {
+      if changes.get(other) is some(made) and not _rest.has(other) {
+        is_changed((old @checkpoints).get(other), @checkpoints.get(other), made)
+      } else {
+        @checkpoints.get(other) == (old @checkpoints).get(other)
+      }
+    }
+
     match change {
       :held_by(id) => set_holder(edit @checkpoints, name, id)
       :stale => @checkpoints[name].is_stale = true

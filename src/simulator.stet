@@ -61,12 +61,24 @@ pub fn Simulator.run(self, input: [u8]) -> Outcome {
 
 // Returns what two runs both list, in the order of the first, or else the first failure.
 pub fn Simulator.run_twice(self, input: [u8]) -> Outcome {
+  claim before Simulator.run(_, given) { given == input }
+  claim if succeeds { (result is :failed(_, _)) == has_failed_run() }
+  claim if succeeds and result is :reached(names) {
+    Simulator.run.calls.size == 2 and every name: Text { names.has(name) == is_always_listed(name) }
+  }
+
   first = @run(input)
   :reached(names) = first else return first
   second = @run(input)
   :reached(listed) = second else return second
   again = Set.of(listed)
   :reached(names.filter(name => again.has(name)))
+}
+
+pub spec fn has_failed_run() -> Bool { Simulator.run returned :failed(_, _) }
+
+pub spec fn is_always_listed(name: Text) -> Bool {
+  every Simulator.run(_, _) returned outcome { outcome is :reached(names) and names.has(name) }
 }
 
 fn Simulator.run_once(self, input: [u8]) -> Outcome {

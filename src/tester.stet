@@ -1,7 +1,9 @@
 // One tester: it runs inputs through the simulator, and offers the useful ones to the shelf.
 import ./claims { Held }
 import ./shelf { InputId, is_gain }
-import ./simulator { Failure, Simulator, max_name_bytes, max_names, total_size }
+import ./simulator {
+  Failure, Simulator, has_failed_run, is_always_listed, max_name_bytes, max_names, total_size,
+}
 import ./store { Offer, Store }
 import ./tallies
 
@@ -82,12 +84,6 @@ pub fn Tester.try_input(edit self, bytes: [u8], parent: InputId?) -> Verdict {
   if @store.shelf.gains(bytes.size, repeated).is_empty() { return :not_repeated }
   id = @store.offer(Offer { bytes, reached: repeated, parent, tester: @name })
   :admitted(id else return :nothing_gained)
-}
-
-spec fn has_failed_run() -> Bool { Simulator.run returned :failed(_, _) }
-
-spec fn is_always_listed(name: Text) -> Bool {
-  every Simulator.run(_, _) returned outcome { outcome is :reached(names) and names.has(name) }
 }
 
 fn Tester.count_run(edit self, reached: [Text]) {
