@@ -114,7 +114,17 @@ pub fn Findings.outcome(self, shelf: Shelf) -> Outcome? {
     if @reached[id].first() is some(position) { reaches(self, id, @names.key_at(position)) }
   }
 
-  changes = changes_to(shelf, @holders(shelf, ids))
+  holders = @holders(shelf, ids)
+  changes = changes_to(shelf, holders)
+
+  // A change only names an input that was chosen, or a checkpoint that's there.
+  prove every name, change in changes {
+    if change is :held_by(id) { holders.get(name) == id } else { shelf.checkpoints.has(name) }
+  }
+
+  // So `apply` can't fail.
+  prove every name, change in changes { shelf.allows(name, change) }
+
   var changed = copy shelf
   changed.apply(changes)
   Outcome { changes, shelf: changed, runs: @runs(ids) }

@@ -165,7 +165,6 @@ fn hand_over(edit checkpoints: Map<Text, Checkpoint>, names: [Text], id: InputId
 
   for done, name in names {
     invariant is_handed_over(old checkpoints, checkpoints, names[..done], id)
-    invariant is_numbered(checkpoints)
 
     set_holder(edit checkpoints, name, id)
   }
