@@ -33,22 +33,63 @@ One run may list at most 1,000,000 different names, of at most 100,000,000 bytes
 trimmed. Repeats don't count. Beyond either limit, the run fails as `too-many-checkpoints`. The
 shelf itself has no such limit.
 
+## Changing simulator
+
+When the design changes, some inputs stop reaching the checkpoints that they hold. To carry the
+shelf over, with its history and credit:
+
+1. Stop the testers that run the old simulator.
+2. Preview the changes. This changes nothing, and never waits for the lock.
+3. Recheck. Testers on the new simulator may start before this ends, and don't wait for its runs.
+4. Look in pool/failures/, where `input-ID` is a copy of each input that failed.
+5. Go on exploring with the new simulator.
+
+This deepens the demo's queue from 8 to 12:
+
+    sed 's/== 8/== 12/g' demo/fifo > deeper; chmod +x deeper
+    out/shelf pool recheck --run ./deeper --dry-run
+    out/shelf pool recheck --run ./deeper
+    out/shelf pool explore --run ./deeper --for 10s
+    out/shelf pool check --run ./deeper
+
+`recheck` runs each input in the collection twice, including any that's admitted meanwhile. An input
+reaches what both runs list, or nothing if one fails, and then the exit code is 1. After the
+failures, there's a line for each checkpoint that changed:
+
+| `NAME: …` | |
+|-|-|
+| `moved from OLD to NEW` | Another input is now the smallest that reaches it |
+| `stale` | No input reaches it. It keeps its credit and its holder, and can still be claimed |
+| `restored by ID` | It was stale, and this is the smallest input that reaches it |
+| `found by ID` | It's new, and the smallest input that reaches it also gets the credit |
+
+Inputs that are left holding nothing are replaced. If any checkpoint changed, the counts start
+again, with one run for each input that reached it. From then on, an input of any size that reaches
+a stale checkpoint is admitted and takes it over. `checkpoints` shows `stale` in place of its bytes,
+and `check --run` passes over it.
+
+If the shelf has inputs and none reaches anything, the simulator is probably broken, so `recheck`
+changes nothing and exits with 1. Once a recheck has changed a checkpoint, releases from before
+`recheck` refuse the shelf as damaged, so upgrade every tester first.
+
 ## Commands
 
 | `shelf SHELF …` | |
 |-|-|
 | `init` | Makes an empty shelf |
-| `offer --run COMMAND FILE…` | Runs each file, and admits it if it adds a checkpoint or reaches one with fewer bytes |
+| `offer --run COMMAND FILE…` | Runs each file, and admits it if it adds a checkpoint, or reaches one that's stale or with fewer bytes |
 | `explore --run COMMAND` | Claims inputs and offers random variations, until `--for`, `--runs` or Ctrl-C |
 | `claim --tester COMMAND` | Claims an input for as long as a tester of your own runs |
 | `status` | Shows the totals, and who is exploring what |
 | `checkpoints` | Lists each checkpoint, rarest first, with the input that reached it *first* and its *holder*, the smallest |
 | `history [ID]` | Lists every input ever admitted, or those that led to ID, with how many checkpoints each *found* first and *holds* now |
 | `check [--run COMMAND]` | Checks the records, the collection's files, the tallies and the claims, and that each input still reaches what it holds |
+| `recheck --run COMMAND [--dry-run]` | Runs the collection again, and gives each checkpoint to the smallest input that now reaches it |
 
-`checkpoints`, `status` and `check` show a control character or a direction mark in a checkpoint's
-name by its code, as in `\u{1}` or `\u{202e}`. Backslashes are shown as they are, so a name that
-itself spells `\u{1}` looks like the other. Records and `SHELF_CHECKPOINT` have the real name.
+`checkpoints`, `status`, `check` and `recheck` show a control character or a direction mark in a
+checkpoint's name by its code, as in `\u{1}` or `\u{202e}`. Backslashes are shown as they are, so a
+name that itself spells `\u{1}` looks like the other. Records and `SHELF_CHECKPOINT` have the real
+name.
 
 A tester of your own gets its input as the simulator does, with the input's id in `SHELF_PARENT`
 and the checkpoint in `SHELF_CHECKPOINT`. This one makes a single variation:
@@ -69,13 +110,19 @@ and nor is sharing over NFS.
 
 These are about the shelf as its records describe it:
 
-- No admission drops a checkpoint, or hands it to a larger input.
+- No admission or recheck drops a checkpoint. No admission makes one stale, or hands it to a larger
+  input unless it was stale.
 - Each checkpoint is credited to the one input that added it, and the credit never moves.
-- An input whose parent, if it has one, is on record is admitted exactly when it adds a checkpoint
-  or reaches one with fewer bytes. It then takes over just those checkpoints.
+- An input whose parent, if it has one, is on record is admitted exactly when it adds a checkpoint,
+  reaches a stale one or reaches one with fewer bytes. It then takes over just those checkpoints,
+  and they aren't stale.
+- Given what each input reached, a recheck gives every checkpoint that an input in the collection
+  reached to the smallest such input, or the earliest on a tie. Just the others are stale, and they
+  keep their holders. It admits nothing, and brings back no input that was replaced. It blames the
+  simulator exactly when the shelf has checkpoints and the collection reached nothing.
 - The inputs to keep are exactly those that hold a checkpoint.
-- No admission makes an input that would have gained nothing useful again, so a tester's old view of
-  the shelf can't make it turn a good one down.
+- No admission makes an input that would have gained nothing useful again, so between rechecks a
+  tester's old view of the shelf can't make it turn a good one down.
 - Earlier history never changes, and a parent is always older than its child. The inputs that
   `history ID` works out are ID's chain of parents, all the way to a starting input.
 - Given the list of current claims, a checkpoint is shared only if all are claimed, and an input
@@ -92,7 +139,11 @@ And these are about the steps of one process, whatever the disk and the simulato
   and parent and lists exactly the checkpoints that it gained. It admits nothing if there are none.
   Only after it has then saved the checksums does it remove inputs, and never one that holds
   a checkpoint in the records that it has read.
-- However a wait for the lock ends, an offer or a claim only goes on if it got the lock.
+- A recheck takes an input to reach just what two runs of its bytes both listed, or nothing if one
+  failed. It works out its changes after taking the lock, and only if it has a result for every
+  input that's in the collection then. It saves them as one record, and removes inputs only after
+  that and the checksums. A dry run takes no lock, and writes only the simulator's scratch file.
+- However a wait for the lock ends, an offer, a claim or a recheck only goes on if it got the lock.
 - A tester takes the lock, looks for other claims, and chooses by those that it found. It gets the
   chosen checkpoint's smallest input, with bytes that have the hash on record. It removes only the
   claims that it found to have ended, and doesn't take the file of one that it found to be held.
@@ -114,6 +165,10 @@ That's meant for accidents, and won't stop someone who edits the checksums too.
 
 - That the lock and those steps keep the rules when testers run at once, are killed or lose power.
   That's tested by simulated faults, and by real testers that are killed at random.
+- That a recheck and its new counts take effect all together or not at all, if it's killed, loses
+  power or races with testers or another recheck, and that testers don't wait for its runs.
+- That an input which fails in a recheck is copied, that running testers follow the result, and that
+  its record is one that older releases can't read.
 - That Ctrl-C or SIGTERM leaves just the collection in inputs/, and that the next writer clears away
   what a kill has left there.
 - That a claim lasts for the whole of a turn or of your tester's run, and ends with its process.
@@ -125,7 +180,10 @@ That's meant for accidents, and won't stop someone who edits the checksums too.
 - That `check` says "ok" only if the other commands work. That's tried with each file and folder of
   a shelf spoiled in turn.
 - Reading the simulator's output, writing and reading records, finding the current claims, counting
-  runs and claims, breaking ties in attention, making variations and printing reports.
+  runs and claims, breaking ties in attention, the order of a recheck's new checkpoints, making
+  variations and printing reports.
 
-Every command is tested on a shelf of 100,000 checkpoints and over 1,000 inputs, and `offer` and
-`check` on the most that one run may list. Offering that much takes about 1 GB of memory.
+Every command is tested on a shelf of 100,000 checkpoints and over 1,000 inputs, and `offer`,
+`check` and `recheck` on the most that one run may list. Offering that much takes about 1 GB of
+memory, and rechecking it about 1.5 GB. A recheck also takes 4 bytes for each checkpoint that each
+input reaches, so 1,000 inputs that each reach 100,000 take about 500 MB.
