@@ -1,9 +1,10 @@
 # Notes
 
 ## Open questions about the spec
-- **What if testers admit inputs faster than a recheck can run them?** The recheck goes on until it
-  has caught up, however long that takes. It can't end sooner without making them wait for its runs,
-  or leaving some of their inputs out. Stopping the testers lets it finish.
+- **Should a tester with `--skip-stale` share a checkpoint while a stale one is free?** The option
+  asks for that once all the others are claimed, but rule 6 forbids it. The rule is kept, so just
+  then the tester gets a free stale checkpoint, chosen and counted as usual. That takes more testers
+  than there are checkpoints that aren't stale. To have it share, rule 6 needs an exception.
 
 ## Rules that must always hold
 1. A checkpoint stays on the shelf, held by an input that's there, even if testers and rechecks
@@ -26,6 +27,9 @@
 11. A recheck never drops a checkpoint, moves a credit or rewrites history.
 12. Its changes to checkpoints take effect all together or not at all, even if it's killed or races
     with testers or another recheck. No tester waits for its runs.
+13. `--skip-stale` affects only what's claimed, and never whether an offered input is admitted.
+14. On a shelf with nothing stale, that option changes no choice. A tester without it chooses among
+    stale checkpoints and others alike.
 
 ## Other rules
 - All the testers of one shelf are assumed to run the same simulator at any one time. It prints one
@@ -47,6 +51,11 @@
   that, whatever it printed. Otherwise the first fault in its output is the one that's reported.
 - A checkpoint's *attention* is the runs that reached it, plus 100 for each time it was claimed.
   The one with the least is claimed next, and a tie goes to the oldest.
+- With `--skip-stale`, `explore` and `claim` choose in the same way among the checkpoints that aren't
+  stale at that claim, except as rule 6 requires. The ones that they pass over get no count. The
+  option isn't kept on the shelf.
+- Such a tester shares an input sooner than take a stale checkpoint. An input that another tester
+  has claimed for a stale checkpoint still counts as busy.
 - A claim is on a checkpoint, and outlasts the replacement of its input.
 - A suspended tester keeps its claim. If it has the shelf's lock just then, every `offer`, `explore`,
   `claim` and `recheck` waits until it's resumed or killed, and says so after 10 s. Only
@@ -83,6 +92,8 @@
   fault. An input that gains nothing isn't a failure. `claim` passes on its tester's code.
 - `offer` stops at a file that it can't read, and keeps what it has already admitted.
 - A tester that gets SIGKILL leaves its scratch folder in the temporary folder.
+- If testers admit inputs faster than a recheck can run them, it goes on until it has caught up,
+  however long that takes. Stopping them lets it finish.
 - A recheck doesn't give a second run to an input whose first has failed. The checkpoints that an
   input finds are in the order of its first run.
 - An input that's replaced during a recheck wins no checkpoint and adds to no count. If it had
