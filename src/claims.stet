@@ -29,7 +29,7 @@ data Survey { live: Map<Text, Claim> = Map(), stale: List<Text> = [] }
 pub fn acquire(edit store: Store, tester: Str) -> Held? {
   // The choice is told of just the claims that were found, after the lock was taken.
   claim before survey(_) { Store.lock returned _ }
-  claim before choice.choose(_, _, names) {
+  claim before choice.choose(_, _, names, _) {
     last survey returned found and names == found.live.values().map(other => other.checkpoint)
   }
 
