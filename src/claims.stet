@@ -26,12 +26,15 @@ pub type Held {
 data Survey { live: Map<Text, Claim> = Map(), stale: List<Text> = [] }
 
 // Claims an input to vary. Returns none if the shelf is empty.
-pub fn acquire(edit store: Store, tester: Str) -> Held? {
+pub fn acquire(edit store: Store, tester: Str, skips_stale: Bool) -> Held? {
   // The choice is told of just the claims that were found, after the lock was taken.
   claim before survey(_) { Store.lock returned _ }
   claim before choice.choose(_, _, names, _) {
     last survey returned found and names == found.live.values().map(other => other.checkpoint)
   }
+
+  // It skips stale checkpoints just if this tester does.
+  claim before choice.choose(_, _, _, skips) { skips == skips_stale }
 
   // The tester gets the chosen checkpoint, and the bytes that were admitted as its holder.
   claim if succeeds and result is none { store.shelf.checkpoints.is_empty() }
@@ -56,7 +59,7 @@ pub fn acquire(edit store: Store, tester: Str) -> Held? {
 
   var counts = tallies.load(store)
   claimed = live.values().map(other => other.checkpoint)
-  name = try choice.choose(store.shelf, counts, claimed)
+  name = try choice.choose(store.shelf, counts, claimed, skips_stale)
   checkpoint = store.shelf.checkpoints[name]
   input = checkpoint.holder
   bytes = store.read_input(input) else panic("nobody replaces an input while we hold the lock")

@@ -7,7 +7,13 @@ import ./tester { Tester, Verdict }
 import ./variation
 
 // With neither limit, it goes on until it's canceled.
-pub data Plan { max_runs: Int?, deadline: MonotonicTime?, runs_per_turn: Int, seed: Int }
+pub data Plan {
+  max_runs: Int?,
+  deadline: MonotonicTime?,
+  runs_per_turn: Int,
+  seed: Int,
+  skips_stale: Bool,
+}
 
 // `runs` counts the variations that were tried, and not the second run of a promising one.
 pub type Explorer {
@@ -47,7 +53,7 @@ fn Explorer.take_turn(edit self) {
     last variation.vary(_, original) returned made and made == tried and is_input(named, original)
   }
 
-  held = @tester.claim_input() else return @start_from_nothing()
+  held = @tester.claim_input(@plan.skips_stale) else return @start_from_nothing()
   var parent = held.input, bytes = copy held.bytes
   for _ in 0..@plan.runs_per_turn {
     invariant is_input(parent, bytes)
@@ -66,7 +72,7 @@ fn Explorer.take_turn(edit self) {
 // These bytes were claimed under this id, or admitted under it. With no id, there are no bytes.
 spec fn is_input(id: InputId?, bytes: [u8]) -> Bool {
   (id is none and bytes.is_empty())
-    or any Tester.claim_input(_) returned some(held) { id == held.input and bytes == held.bytes }
+    or any Tester.claim_input(_, _) returned some(held) { id == held.input and bytes == held.bytes }
     or any Tester.try_input(_, tried, _) returned :admitted(given) {
       id == given and bytes == tried
     }

@@ -62,6 +62,7 @@ data ExploreOptions {
   seed: Int?,                // the seed for the variations (default: a random one)
   name: Text?,               // the tester's name in the record (default: HOST:PID)
   timeout: TimeLimit = 10s,  // the time limit for each run
+  skips_stale: Bool,         // pass over stale checkpoints when choosing what to claim
 }
 
 ExploreOptions is cli.Cli {
@@ -69,15 +70,21 @@ ExploreOptions is cli.Cli {
   time as "--for DURATION"
   name as "--name NAME"
   timeout as "--timeout DURATION"
+  skips_stale as "--skip-stale"
 }
 
 data ClaimOptions {
   // gets the input, with its id in SHELF_PARENT and its goal in SHELF_CHECKPOINT
   tester: CommandLine,
-  name: Text?,  // the tester's name in the status (default: HOST:PID)
+  name: Text?,        // the tester's name in the status (default: HOST:PID)
+  skips_stale: Bool,  // pass over stale checkpoints when choosing what to claim
 }
 
-ClaimOptions is cli.Cli { tester as "--tester COMMAND", name as "--name NAME" }
+ClaimOptions is cli.Cli {
+  tester as "--tester COMMAND"
+  name as "--name NAME"
+  skips_stale as "--skip-stale"
+}
 
 data CheckOptions {
   run: CommandLine?,  // also check that each input still reaches the checkpoints that it holds
@@ -133,7 +140,14 @@ fn explore(shelf: Path, scratch_file: Path, options: ExploreOptions) -> u8 {
   simulator = Simulator { command: options.run, timeout: options.timeout, scratch_file }
   tester = Tester.new(options.name else default_name(), opened, simulator)
   seed = options.seed else Random.below(1 << 53)
-  plan = Plan { max_runs: options.runs, deadline, runs_per_turn: options.turn, seed }
+  plan = Plan {
+    max_runs: options.runs,
+    deadline,
+    runs_per_turn: options.turn,
+    seed,
+    skips_stale: options.skips_stale,
+  }
+
   var explorer = Explorer.new(tester, plan)
   explorer.run()
 
@@ -150,7 +164,7 @@ fn explore(shelf: Path, scratch_file: Path, options: ExploreOptions) -> u8 {
 // Holds a claim for as long as the user's own tester runs, and returns that tester's exit code.
 fn lend(shelf: Path, scratch_file: Path, options: ClaimOptions) -> u8 {
   var opened = store.open_to_edit(shelf)
-  held = claims.acquire(edit opened, options.name else default_name())
+  held = claims.acquire(edit opened, options.name else default_name(), options.skips_stale)
     else return io.report(1, "shelf: there's nothing to claim, so offer an input first")
 
   options.tester.run_to_end(scratch_file, held.bytes, [

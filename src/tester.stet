@@ -37,7 +37,9 @@ pub fn Tester.new(name: Str, take store: Store, take simulator: Simulator) -> Te
 }
 
 // Returns none if the shelf is empty.
-pub fn Tester.claim_input(edit self) -> Held? { claims.acquire(edit @store, @name) }
+pub fn Tester.claim_input(edit self, skips_stale: Bool) -> Held? {
+  claims.acquire(edit @store, @name, skips_stale)
+}
 
 pub fn Tester.try_input(edit self, bytes: [u8], parent: InputId?) -> Verdict {
   // The shelf is offered these bytes and this parent, and an id in the verdict is the shelf's.
