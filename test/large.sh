@@ -31,6 +31,9 @@ renamed="sh -c 'seq 1000; sed s/^/top./'"
 "$PROGRAM" s recheck --run "$renamed" > changes
 [ "$(grep -c '^core/unit/point-[0-9]*: stale$' changes)" = 100000 ]
 [ "$(grep -c '^top.core/unit/point-[0-9]*: found by' changes)" -ge 100000 ]
+"$PROGRAM" s claim --skip-stale --tester 'printenv SHELF_CHECKPOINT' | grep '^top\.'
+"$PROGRAM" s explore --skip-stale --run true --runs 10 --turn 1
+[ "$("$PROGRAM" s checkpoints | grep -c '^ *0  *0 .* stale  ')" = "$(grep -c ': stale$' changes)" ]
 "$PROGRAM" s check --run "$renamed"
 rm -r s
 
