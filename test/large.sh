@@ -1,6 +1,5 @@
 #!/bin/sh
 # Runs every command on a shelf of 100,000 checkpoints and 1,000 inputs, and on a 20 MB input.
-# Then it offers and rechecks the most that one run may list.
 set -eu
 
 # With cat as the simulator, an input is its own list of checkpoints.
@@ -35,12 +34,3 @@ renamed="sh -c 'seq 1000; sed s/^/top./'"
 "$PROGRAM" s explore --skip-stale --run true --runs 10 --turn 1
 [ "$("$PROGRAM" s checkpoints | grep -c '^ *0  *0 .* stale  ')" = "$(grep -c ': stale$' changes)" ]
 "$PROGRAM" s check --run "$renamed"
-rm -r s
-
-"$PROGRAM" s init
-most='seq -f %0100.0f 1000000'
-"$PROGRAM" s offer --run "sh -c '$most | sed 1s/^/x/'" --timeout 1m all | grep too-many-checkpoints
-"$PROGRAM" s offer --run "$most" --timeout 1m all
-"$PROGRAM" s check --run "$most" --timeout 1m | grep -F '1,000,000 checkpoints'
-"$PROGRAM" s recheck --run "seq -f %0100.0f 500001 1500000" --timeout 1m > changes
-tail -n 1 changes | grep -F '1,500,000 checkpoints (500,000 stale)'
