@@ -51,9 +51,9 @@
   that, whatever it printed. Otherwise the first fault in its output is the one that's reported.
 - A checkpoint's *attention* is the runs that reached it, plus 100 for each time it was claimed.
   The one with the least is claimed next, and a tie goes to the oldest.
-- With `--skip-stale`, `explore` and `claim` choose in the same way among the checkpoints that aren't
-  stale at that claim, except as rule 6 requires. The ones that they pass over get no count. The
-  option isn't kept on the shelf.
+- With `--skip-stale`, `explore` and `claim` choose in the same way among the checkpoints that
+  aren't stale at that claim, except as rule 6 requires. The ones that they pass over get no count.
+  The option isn't kept on the shelf.
 - Such a tester shares an input sooner than take a stale checkpoint. An input that another tester
   has claimed for a stale checkpoint still counts as busy.
 - A claim is on a checkpoint, and outlasts the replacement of its input.

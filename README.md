@@ -41,8 +41,11 @@ shelf over, with its history and credit:
 1. Stop the testers that run the old simulator.
 2. Preview the changes. This changes nothing, and never waits for the lock.
 3. Recheck. Testers on the new simulator may start before this ends, and don't wait for its runs.
+   If they admit inputs faster than it can run them, it keeps going. Stopping them lets it finish.
 4. Look in pool/failures/, where `input-ID` is a copy of each input that failed.
-5. Go on exploring with the new simulator.
+5. Go on exploring with the new simulator. If the change has put the stale checkpoints out of reach
+   for good, give `explore` and `claim` the option `--skip-stale`, or those will look the rarest and
+   draw the testers' claims. Leave it off if you want testers to find new ways to reach them.
 
 This deepens the demo's queue from 8 to 12:
 
@@ -51,6 +54,11 @@ This deepens the demo's queue from 8 to 12:
     out/shelf pool recheck --run ./deeper
     out/shelf pool explore --run ./deeper --for 10s
     out/shelf pool check --run ./deeper
+
+Going back to 8 leaves `level/9` to `level/12` stale, and nothing can reach them again:
+
+    out/shelf pool recheck --run demo/fifo
+    out/shelf pool explore --run demo/fifo --skip-stale --for 10s
 
 `recheck` runs each input in the collection twice, including any that's admitted meanwhile. An input
 reaches what both runs list, or nothing if one fails, and then the exit code is 1. After the
@@ -68,6 +76,11 @@ again, with one run for each input that reached it. From then on, an input of an
 a stale checkpoint is admitted and takes it over. `checkpoints` shows `stale` in place of its bytes,
 and `check --run` passes over it.
 
+A tester with `--skip-stale` chooses as usual among the checkpoints that aren't stale at each claim.
+There's one exception: if all of those are claimed and a stale one is free, it takes that and
+doesn't share. What it offers is admitted like any other input, even for a stale checkpoint. The
+option isn't kept on the shelf, so testers with and without it can work side by side.
+
 If the shelf has inputs and none reaches anything, the simulator is probably broken, so `recheck`
 changes nothing and exits with 1. Once a recheck has changed a checkpoint, releases from before
 `recheck` refuse the shelf as damaged, so upgrade every tester first.
@@ -78,8 +91,8 @@ changes nothing and exits with 1. Once a recheck has changed a checkpoint, relea
 |-|-|
 | `init` | Makes an empty shelf |
 | `offer --run COMMAND FILE…` | Runs each file, and admits it if it adds a checkpoint, or reaches one that's stale or with fewer bytes |
-| `explore --run COMMAND` | Claims inputs and offers random variations, until `--for`, `--runs` or Ctrl-C |
-| `claim --tester COMMAND` | Claims an input for as long as a tester of your own runs |
+| `explore --run COMMAND [--skip-stale]` | Claims inputs and offers random variations, until `--for`, `--runs` or Ctrl-C |
+| `claim --tester COMMAND [--skip-stale]` | Claims an input for as long as a tester of your own runs |
 | `status` | Shows the totals, and who is exploring what |
 | `checkpoints` | Lists each checkpoint, rarest first, with the input that reached it *first* and its *holder*, the smallest |
 | `history [ID]` | Lists every input ever admitted, or those that led to ID, with how many checkpoints each *found* first and *holds* now |
@@ -128,6 +141,10 @@ These are about the shelf as its records describe it:
 - Given the list of current claims, a checkpoint is shared only if all are claimed, and an input
   only if all are busy. Among those that this leaves, none has had less attention than the one
   that's chosen. Attention is a checkpoint's own count of runs, plus 100 for each claim.
+- With `--skip-stale`, a checkpoint is still shared only if all are claimed, stale ones included. A
+  stale one is chosen only if it's free and all that aren't stale are claimed, or if all are stale.
+  When the choice isn't stale, the rules on inputs and attention leave the stale ones out. The
+  option changes only a choice that would have been stale.
 
 And these are about the steps of one process, whatever the disk and the simulator answer:
 
@@ -167,6 +184,8 @@ That's meant for accidents, and won't stop someone who edits the checksums too.
   That's tested by simulated faults, and by real testers that are killed at random.
 - That a recheck and its new counts take effect all together or not at all, if it's killed, loses
   power or races with testers or another recheck, and that testers don't wait for its runs.
+- That `--skip-stale` gets from the command line to each claim, adds nothing to the counts of the
+  checkpoints that it passes over, and follows a recheck from the next turn.
 - That an input which fails in a recheck is copied, that running testers follow the result, and that
   its record is one that older releases can't read.
 - That Ctrl-C or SIGTERM leaves just the collection in inputs/, and that the next writer clears away
