@@ -138,13 +138,14 @@ These are about the shelf as its records describe it:
   tester's old view of the shelf can't make it turn a good one down.
 - Earlier history never changes, and a parent is always older than its child. The inputs that
   `history ID` works out are ID's chain of parents, all the way to a starting input.
-- Given the list of current claims, a checkpoint is shared only if all are claimed, and an input
-  only if all are busy. Among those that this leaves, none has had less attention than the one
-  that's chosen. Attention is a checkpoint's own count of runs, plus 100 for each claim.
-- With `--skip-stale`, a checkpoint is still shared only if all are claimed, stale ones included. A
-  stale one is chosen only if it's free and all that aren't stale are claimed, or if all are stale.
-  When the choice isn't stale, the rules on inputs and attention leave the stale ones out. The
-  option changes only a choice that would have been stale.
+- Given the list of current claims, a tester shares a checkpoint only if all are claimed, stale ones
+  included. That holds with `--skip-stale` too.
+- It shares an input only if every input holds a claimed checkpoint. Of the checkpoints that these
+  two rules allow, it gets one with the least attention: its runs, plus 100 for each claim.
+- With `--skip-stale`, it chooses in the same way among the checkpoints that aren't stale, so it may
+  share an input while a stale checkpoint's is free. It gets a stale checkpoint only if that one is
+  free and all that aren't stale are claimed, or if all are stale. The option changes only a choice
+  that would have been stale.
 
 And these are about the steps of one process, whatever the disk and the simulator answer:
 
@@ -162,15 +163,17 @@ And these are about the steps of one process, whatever the disk and the simulato
   that and the checksums. A dry run takes no lock, and writes only the simulator's scratch file.
 - However a wait for the lock ends, an offer, a claim or a recheck only goes on if it got the lock.
 - A tester takes the lock, looks for other claims, and chooses by those that it found. It gets the
-  chosen checkpoint's smallest input, with bytes that have the hash on record. It removes only the
-  claims that it found to have ended, and doesn't take the file of one that it found to be held.
+  input that holds the chosen checkpoint, with bytes that have the hash on record. It removes only
+  the claims that it found to have ended, and doesn't take the file of one that it found to be held.
 - While a simulator's output is read, no more than 131,000 bytes of a line are kept, and no name is
   longer than that. No more than 1,000,000 names, or 100,000,000 bytes of them, are kept from one
   run, and the counts that a tester carries from run to run never have more than twice that. That
   a run fails just when it goes beyond a limit is only tested.
 
-These proofs stop at the calls that lock, read and save. They say that the lock was taken, and not
-that it's still held, or what reaches the disk.
+These proofs stop at the calls that lock, read, save and remove files, and that run the simulator.
+They say that the lock was taken, and not that it's still held, or what reaches the disk. And an
+input "reaches" whatever its runs listed. If a list also depends on luck, or on files that an
+earlier run left behind, a good input can be deleted for one that doesn't reach its checkpoints.
 
 ## What's checked at run time
 
@@ -189,7 +192,7 @@ That's meant for accidents, and won't stop someone who edits the checksums too.
 - That an input which fails in a recheck is copied, that running testers follow the result, and that
   its record is one that older releases can't read.
 - That Ctrl-C or SIGTERM leaves just the collection in inputs/, and that the next writer clears away
-  what a kill has left there.
+  what a kill has left there, without taking a good input for a half-saved one.
 - That a claim lasts for the whole of a turn or of your tester's run, and ends with its process.
 - That `status` and the other readers answer while a tester is suspended, and that writers go on
   once it's resumed or killed. A tester that's suspended while it has the lock does make them wait.
