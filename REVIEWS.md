@@ -73,3 +73,79 @@ Each of these was seen, and could hurt a user, but may be as you want it.
   `trial`, the untouched `pool` is "damaged: records/000002.json is missing". A snapshot is spoiled
   in the same way by an admission to its original. Deleting the spoiled shelf's records.sha256 mends
   it, though the message doesn't say so.
+
+## 2027-01-09, at 5b743d6
+
+Two more bugs, both in `claim`. The code is the same as in the review above, whose findings aren't
+repeated. The commands start from the project's top, with a new shelf `pool` that has had
+`offer --run demo/fifo demo/seed`.
+
+Tried with the built program, where that review didn't look:
+
+- A real terminal, with Ctrl-C, Ctrl-Z and `fg`; `nohup`; and 100 SIGTERMs to every process of an
+  `explore` or a `recheck`, as a batch scheduler sends them. None saved a false example of a failure.
+- What a command inherits, closed standard streams, an ignored SIGCHLD, low limits on file size and
+  open files, and 23 simulators that end oddly, as by stopping themselves or signaling their group.
+- Inputs from pipes and from the shelf itself, one of 2.3 GB, extreme seeds and times, a shelf
+  cloned by git, and every Unicode character but NUL and newline as a name, through two rechecks.
+- 200 testers on the demo, up to 100 on 100,000 checkpoints, and 40 that race to `init` and offer.
+  Every `check` afterward said "ok". An `explore` of 20,000 runs leaked no memory or descriptors.
+
+### Bugs
+
+1. **Under `claim`, SIGTERM kills the tester after 1 s, even in the middle of an admission.** This
+   tester calls `offer`, as README.md's does, and the admission takes about 3 s.
+
+       truncate -s 1500M big
+       shelf pool claim --tester 'shelf pool offer --run "echo new" big' &
+       until [ $(ls -A pool/inputs | wc -l) = 2 ]; do sleep 0.01; done; kill $!; wait
+
+   Right: `big` is admitted as 2. NOTES.md says that "a tester finishes the admission that it has
+   begun, if that takes under 5 s", and README.md that "Ctrl-C or SIGTERM leaves just the collection
+   in inputs/". The same `offer` does both when it's stopped in that way without `claim`.
+
+   Seen: nothing is admitted. A half-saved file of 1.5 GB stays in pool/inputs/, and the scratch copy
+   stays in the temporary folder. A 2-byte input is lost too if the disk is slow (0.6 s for each
+   sync, by strace), and then inputs/000002 is left without a record, and nothing is printed.
+
+2. **`claim` can't run a tester that uses the terminal**, such as one with a progress screen or a
+   prompt. Type this at a terminal, in the foreground:
+
+       shelf pool claim --tester 'python3 -c "import curses; curses.wrapper(id)"'
+
+   Right: it runs and exits with 0, as it does by hand with the input on standard input. `claim` is
+   for "a tester of your own", gives it the terminal as its output, and has no such limit in
+   README.md or NOTES.md.
+
+   Seen: exit 1, and "can't run python3: it needed the terminal, as to ask for a password, and wasn't
+   given it". Before that comes advice that no user can follow: "To keep the child in the
+   foreground, use group: :inherit". A tester that reads /dev/tty fails in the same way, and after
+   `stty tostop` so does `--tester 'echo hi'`. Ctrl-Z doesn't reach a tester either: the shell says
+   "Stopped", and the tester goes on working.
+
+### For the owner to decide
+
+Each of these was seen, and could hurt a user, but follows from what README.md or NOTES.md says, or
+leaves open.
+
+- **Two runs don't keep luck out of an `explore`.** With a simulator that also lists `overflow` in
+  one run in ten, at random, 1,000 runs gave that checkpoint to an empty input and deleted the
+  reliable one. No input that was left reached `overflow` with demo/fifo, and there was no warning.
+- **After a change of simulator, an old example hides a new failure.** One version exited with 3 on
+  `flush`, and the next on `overflow` only. After a recheck, `explore` had 330 failures, saved none,
+  and said "The shelf's failures/exit-3 is an example". That was the old file, which now passes.
+  README.md's steps for changing simulator don't say to clear failures/.
+- **`explore --for` gives up on a lock that's only busy.** With `--for 20s`, 4 cores and the
+  simulator `seq -f core/unit/point-%.0f 100000; demo/fifo`, none of 48 testers gave up, 5 of 64 did,
+  and 54 of 100. They exit with 1, which loses what they had yet to offer or count. The notice
+  points to a suspended tester, and there was none.
+- **A recheck with the wrong command adds a checkpoint for good**, if that prints a line and exits
+  with 0. `recheck --run 'echo usage: sim FILE'` made every real checkpoint stale, and exited with 0.
+  The right command restored them, but `usage: sim FILE` stayed as a stale checkpoint, and drew more
+  of the next `explore`'s claims than any other.
+- **Copying a shelf back over its original can lose coverage unnoticed**, since a record with no
+  checksum is trusted. After `cp -r pool home`, `home` admitted one input, and `pool` another and its
+  child. After `cp -r home/. pool`, `check --run` said "ok", but a checkpoint was gone, and
+  `history` gave that child the wrong parent.
+- **`--for` doesn't cut a run short.** With a simulator that hangs, `--for 1s --timeout 15s` took
+  15 s. A long `--timeout` could overrun a batch job's time.
