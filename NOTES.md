@@ -1,10 +1,7 @@
 # Notes
 
 ## Open questions about the spec
-- **Should a tester with `--skip-stale` share a checkpoint while a stale one is free?** The option
-  asks for that once all the others are claimed, but rule 6 forbids it. The rule is kept, so just
-  then the tester gets a free stale checkpoint, chosen and counted as usual. That takes more testers
-  than there are checkpoints that aren't stale. To have it share, rule 6 needs an exception.
+None.
 
 ## Rules that must always hold
 1. A checkpoint stays on the shelf, held by an input that's there, even if testers and rechecks
@@ -54,6 +51,8 @@
 - With `--skip-stale`, `explore` and `claim` choose in the same way among the checkpoints that
   aren't stale at that claim, except as rule 6 requires. The ones that they pass over get no count.
   The option isn't kept on the shelf.
+- Such a tester never shares a checkpoint while a stale one is free. It takes the stale one, chosen
+  and counted as usual. The owner has settled that.
 - Such a tester shares an input sooner than take a stale checkpoint. An input that another tester
   has claimed for a stale checkpoint still counts as busy.
 - A claim is on a checkpoint, and outlasts the replacement of its input.
