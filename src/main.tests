@@ -80,6 +80,26 @@ fn print_goal() -> u8 {
   0
 }
 
+// Adds its input to a coverage file that's named after it, and lists all that's in there.
+fn covering_simulator() {
+  [file] = Env.args() else panic("it's given the copy")
+  io.append_lines("{file}.cov", io.read("{file}"))
+  io.write_stdout(io.read("{file}.cov"))
+}
+
+// Like cat, but needs to make a folder that's named after its input.
+fn working_simulator() {
+  [file] = Env.args() else panic("it's given the copy")
+  file_details.make_folder("{file}.work", 0o777)
+  io.copy_file("{file}", "{file}.work/trace")
+  io.write_stdout(io.read("{file}.work/trace"))
+}
+
+fn exit_code_of(program: fn() fails io.Error) -> u8 {
+  program() catch e { return io.report(2, "{e}") }
+  0
+}
+
 fn other_program(name: Str) -> u8 {
   match name {
     "holder" => lock_holder()
@@ -87,6 +107,8 @@ fn other_program(name: Str) -> u8 {
     "cat" => cat()
     "shallow" => shallow_simulator()
     "goal" => print_goal()
+    "cov" => exit_code_of(covering_simulator)
+    "work" => exit_code_of(working_simulator)
     else => letters_simulator()
   }
 }
@@ -1478,5 +1500,25 @@ test "no other command takes --skip-stale" {
   with_shelf(["a"], () => {
     result = run_command("s {command} --skip-stale")
     expect result.exit_code == 2 and result.stderr.contains("--skip-stale")
+  })
+}
+
+test "an input isn't replaced because of files that an earlier run left behind" {
+  with_shelf([], () => {
+    write_file("a", "deep\nreset\n")
+    write_file("b", "reset\n")
+    write_file("c", "idle\n")
+    expect run_command("s offer --run 'cov \{}' a b")
+      == CommandResult { stdout: "a: admitted as 1\nb: admitted as 2\n" }
+    expect run_command("s checkpoints").stdout.lines() == [
+      "runs  claims  first  holder  bytes  checkpoint",
+      "   1       0      1       1     11  deep",
+      "   2       0      1       2      6  reset",
+    ]
+
+    expect run_command("s recheck --run 'cov \{}'")
+      == CommandResult { stdout: "2 checkpoints covered by 2 inputs (17 bytes)\n" }
+    expect run_command("s offer --run 'work \{}' c")
+      == CommandResult { stdout: "c: admitted as 3\n" }
   })
 }
