@@ -4,6 +4,7 @@ import file_details
 import io
 import random
 import sim as simulation
+import system
 import tasks
 import unix
 import server/scenarios {
@@ -95,6 +96,33 @@ fn working_simulator() {
   io.write_stdout(io.read("{file}.work/trace"))
 }
 
+type Litter = file | hidden_file | folders | link | folder_for_copy | link_for_copy | no_folder
+
+// Notes what's in its copy's folder and in the copy, and then leaves a mess there.
+fn littering_simulator() {
+  [file, litter_name] = Env.args() else panic("it's given the copy, and what to leave")
+  (parent, some(name)) = file.cut_last('/') else panic("the path is absolute")
+  path = system.any_path(parent)
+  folder = io.Folder.open_to_edit(path)
+  io.append_lines("seen", "{folder.list_names() == [name]}\n")
+  input = folder.read(name)
+  io.write_stdout("{input.size}\n")
+
+  litter = Litter.from_name(litter_name) else panic("there's no such litter")
+  if litter is :folder_for_copy | :link_for_copy { folder.remove(name) }
+  match litter {
+    :file => folder.save("{name}.cov", input)
+    :hidden_file => folder.save(".state", input)
+    :folders => folder.make_folders("work/deep/er")
+    :link => file_details.make_symlink_below(folder, "latest", "elsewhere")
+    :folder_for_copy => folder.make_folders("{name}/inner")
+    :link_for_copy => file_details.make_symlink_below(folder, name, "elsewhere")
+    :no_folder => io.remove_tree(path)
+  }
+
+  if input.has('!') { fail io.error(path, :other) }
+}
+
 fn exit_code_of(program: fn() fails io.Error) -> u8 {
   program() catch e { return io.report(2, "{e}") }
   0
@@ -107,6 +135,7 @@ fn other_program(name: Str) -> u8 {
     "cat" => cat()
     "shallow" => shallow_simulator()
     "goal" => print_goal()
+    "litter" => exit_code_of(littering_simulator)
     "cov" => exit_code_of(covering_simulator)
     "work" => exit_code_of(working_simulator)
     else => letters_simulator()
@@ -1521,4 +1550,28 @@ test "an input isn't replaced because of files that an earlier run left behind" 
     expect run_command("s offer --run 'work \{}' c")
       == CommandResult { stdout: "c: admitted as 3\n" }
   })
+}
+
+test "whatever a run leaves behind, every run of every command finds its copy alone" {
+  run_as_written()  // Shorter tests try these commands on damaged files.
+  litter = each(Litter.all)
+  (command, runs) = each(
+    ("offer b! ccc dddd", 5),
+    ("explore --runs 3 --seed 1", 3),
+    ("check", 2),
+    ("recheck", 3),
+    ("recheck --dry-run", 3),
+  )
+
+  with_shelf(["a!", "b", "b!", "ccc", "dddd"], () => {
+    _ = run_command("s offer {cat_lines} a! b")
+    _ = run_command("s {command} --run 'litter \{} {litter.name}'")
+    seen = (read_file("seen") else "").lines().map(line => "{line}")
+    expect seen.size >= runs and seen.all(was_alone => was_alone == "true")
+    expect scratch_files().is_empty()
+  })
+}
+
+fn scratch_files() -> List<Text> {
+  main_host().run_function(() => io.list_names(io.temp_folder()) catch e { panic("{e}") })
 }
