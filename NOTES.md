@@ -27,6 +27,7 @@ None.
 13. `--skip-stale` affects only what's claimed, and never whether an offered input is admitted.
 14. On a shelf with nothing stale, that option changes no choice. A tester without it chooses among
     stale checkpoints and others alike.
+15. Nothing that one run leaves beside its copy is there for another run.
 
 ## Other rules
 - All the testers of one shelf are assumed to run the same simulator at any one time. It prints one
@@ -90,7 +91,8 @@ None.
   or a `recheck` in which any run failed, an `explore` in which all did, and a `check` that found a
   fault. An input that gains nothing isn't a failure. `claim` passes on its tester's code.
 - `offer` stops at a file that it can't read, and keeps what it has already admitted.
-- A tester that gets SIGKILL leaves its scratch folder in the temporary folder.
+- The path of a copy is different in every run. A tester that gets SIGKILL during a run leaves that
+  run's scratch folder in the temporary folder.
 - If testers admit inputs faster than a recheck can run them, it goes on until it has caught up,
   however long that takes. Stopping them lets it finish.
 - A recheck doesn't give a second run to an input whose first has failed. The checkpoints that an

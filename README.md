@@ -29,6 +29,9 @@ in `--run './sim --stimulus {}'`. It prints the name of each checkpoint that it 
 its own, prints nothing else there, and exits with 0 within `--timeout` (10s). An input that makes
 it fail isn't admitted, and `explore` keeps one example of each kind of failure in pool/failures/.
 
+Every run finds its copy alone in a new temporary folder, which is removed afterward with whatever
+the run left there. Files that a simulator keeps anywhere else are yours to clear.
+
 One run may list at most 1,000,000 different names, of at most 100,000,000 bytes in all once they're
 trimmed. Repeats don't count. Beyond either limit, the run fails as `too-many-checkpoints`. The
 shelf itself has no such limit.
@@ -160,7 +163,7 @@ And these are about the steps of one process, whatever the disk and the simulato
 - A recheck takes an input to reach just what two runs of its bytes both listed, or nothing if one
   failed. It works out its changes after taking the lock, and only if it has a result for every
   input that's in the collection then. It saves them as one record, and removes inputs only after
-  that and the checksums. A dry run takes no lock, and writes only the simulator's scratch file.
+  that and the checksums. A dry run takes no lock, and writes only the simulator's copies.
 - However a wait for the lock ends, an offer, a claim or a recheck only goes on if it got the lock.
 - A tester takes the lock, looks for other claims, and chooses by those that it found. It gets the
   input that holds the chosen checkpoint, with bytes that have the hash on record. It removes only
@@ -173,7 +176,8 @@ And these are about the steps of one process, whatever the disk and the simulato
 These proofs stop at the calls that lock, read, save and remove files, and that run the simulator.
 They say that the lock was taken, and not that it's still held, or what reaches the disk. And an
 input "reaches" whatever its runs listed. If a list also depends on luck, or on files that an
-earlier run left behind, a good input can be deleted for one that doesn't reach its checkpoints.
+earlier run left outside its copy's folder, a good input can be deleted for one that doesn't reach
+its checkpoints.
 
 ## What's checked at run time
 
@@ -197,6 +201,7 @@ That's meant for accidents, and won't stop someone who edits the checksums too.
 - That `status` and the other readers answer while a tester is suspended, and that writers go on
   once it's resumed or killed. A tester that's suspended while it has the lock does make them wait.
 - That `explore --for` gives up on the lock at the right time, and leaves the shelf whole.
+- That every run finds its copy alone in its folder, whatever earlier runs left there.
 - That a run isn't blamed on its input because the tester was suspended.
 - That a lost or edited record is noticed, and that every replaced input is removed.
 - That `check` says "ok" only if the other commands work. That's tried with each file and folder of

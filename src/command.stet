@@ -26,28 +26,36 @@ pub CannotRun is Shown {
   }
 }
 
-// Saves the input as `file`, and returns a command that has that path in place of each {} and reads
-// it as standard input. The file is written afresh each time, in case the last run changed it.
-pub fn CommandLine.prepare(self, file: Path, input: [u8]) -> (Command, exec.Start) {
-  io.save(file, input, durable: false)
-  path = io.real_path(file)  // It has to be absolute, since the command may change folder.
-  command = exec.any_program(@program, @arguments.map(word => word.replace("\{}", path)))
+// Calls `run` with a command that has the path of a copy of the input in place of each {}, and
+// reads that as standard input. The copy is alone in a new folder, which is removed afterward.
+pub fn CommandLine.with_copy<T: Owned, E>(
+  self,
+  input: [u8],
+  run: fn(Command, exec.Start) -> T fails E | io.Error,
+) -> T {
+  io.with_temp_folder(folder => {
+    file: Path = "{folder}/input"
+    io.save(file, input, durable: false)
+    path = io.real_path(file)  // It has to be absolute, since the command may change folder.
+    command = exec.any_program(@program, @arguments.map(word => word.replace("\{}", path)))
 
-  // In a tree, all that the command starts ends with it, even if this process is killed.
-  (command, exec.Start { input: :file(file, :read), group: :tree(0s) })
+    // In a tree, all that the command starts ends with it, even if this process is killed.
+    run(command, exec.Start { input: :file(file, :read), group: :tree(0s) })
+  })
 }
 
 // Runs the command with this program's output, and returns its exit code as a shell would.
-pub fn CommandLine.run_to_end(self, file: Path, input: [u8], take env: List<exec.Variable>) -> u8 {
-  (command, start) = @prepare(file, input)
-  result = exec.run(command, exec.Start {
-    ..start,
-    output: :inherit,
-    error: :inherit,
-    env,
-  }) catch e {
-    fail CannotRun { program: @program, cause: e.reason }
-  }
+pub fn CommandLine.run_to_end(self, input: [u8], env: List<exec.Variable>) -> u8 {
+  @with_copy(input, (command, start) => {
+    result = exec.run(command, exec.Start {
+      ..start,
+      output: :inherit,
+      error: :inherit,
+      env,
+    }) catch e {
+      fail CannotRun { program: @program, cause: e.reason }
+    }
 
-  u8(result.code())
+    u8(result.code())
+  })
 }

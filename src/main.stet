@@ -113,13 +113,13 @@ fn default_name() -> Text {
   if Process.host_name() is :ok(host) { "{host}:{pid}" } else { "{pid}" }
 }
 
-fn offer(shelf: Path, scratch_file: Path, files: [cli.File], options: OfferOptions) -> u8 {
+fn offer(shelf: Path, files: [cli.File], options: OfferOptions) -> u8 {
   opened = store.open_to_edit(shelf)
   if options.parent is some(parent) and not opened.shelf.has_input(parent) {
     fail Refusal.unknown_parent
   }
 
-  simulator = Simulator { command: options.run, timeout: options.timeout, scratch_file }
+  simulator = Simulator { command: options.run, timeout: options.timeout }
   var tester = Tester.new(options.name else default_name(), opened, simulator), exit_code: u8 = 0
   for file in files {
     verdict = tester.try_input(io.read(file.path()), options.parent)
@@ -134,10 +134,10 @@ fn offer(shelf: Path, scratch_file: Path, files: [cli.File], options: OfferOptio
   exit_code
 }
 
-fn explore(shelf: Path, scratch_file: Path, options: ExploreOptions) -> u8 {
+fn explore(shelf: Path, options: ExploreOptions) -> u8 {
   deadline = options.time.map(time => Clock.monotonic() + time)
   opened = store.open_to_edit(shelf, deadline)
-  simulator = Simulator { command: options.run, timeout: options.timeout, scratch_file }
+  simulator = Simulator { command: options.run, timeout: options.timeout }
   tester = Tester.new(options.name else default_name(), opened, simulator)
   seed = options.seed else Random.below(1 << 53)
   plan = Plan {
@@ -162,12 +162,12 @@ fn explore(shelf: Path, scratch_file: Path, options: ExploreOptions) -> u8 {
 }
 
 // Holds a claim for as long as the user's own tester runs, and returns that tester's exit code.
-fn lend(shelf: Path, scratch_file: Path, options: ClaimOptions) -> u8 {
+fn lend(shelf: Path, options: ClaimOptions) -> u8 {
   var opened = store.open_to_edit(shelf)
   held = claims.acquire(edit opened, options.name else default_name(), options.skips_stale)
     else return io.report(1, "shelf: there's nothing to claim, so offer an input first")
 
-  options.tester.run_to_end(scratch_file, held.bytes, [
+  options.tester.run_to_end(held.bytes, [
     exec.Variable { name: "SHELF_PARENT", value: "{held.input}" },
     exec.Variable { name: "SHELF_CHECKPOINT", value: held.checkpoint },
   ])
@@ -203,31 +203,26 @@ fn history(shelf: Path, last: InputId?) -> u8 {
   0
 }
 
-fn check(shelf: Path, scratch_file: Path, options: CheckOptions) -> u8 {
+fn check(shelf: Path, options: CheckOptions) -> u8 {
   var opened = store.open_to_read(shelf)
-  simulator =
-    options.run.map(command => Simulator { command, timeout: options.timeout, scratch_file })
+  simulator = options.run.map(command => Simulator { command, timeout: options.timeout })
   if not audit.check(edit opened, simulator) { return 1 }
   io.write_stdout("ok: {reports.summary(opened.shelf)}\n")
   0
 }
 
-fn recheck(shelf: Path, scratch_file: Path, options: RecheckOptions) -> u8 {
+fn recheck(shelf: Path, options: RecheckOptions) -> u8 {
   claim if options.is_dry_run {
     store.open_to_edit never called and Recheck.carry_out never called
   }
 
   opened = if options.is_dry_run { store.open_to_read(shelf) } else { store.open_to_edit(shelf) }
-  simulator = Simulator { command: options.run, timeout: options.timeout, scratch_file }
+  simulator = Simulator { command: options.run, timeout: options.timeout }
   var job = Recheck.new(opened, simulator)
   result = if options.is_dry_run { job.preview() } else { job.carry_out() }
   report = result else return io.report(1, "shelf: no input reached a checkpoint")
   as_cleanup(() => io.write_stdout(report))
   if job.has_failures() { 1 } else { 0 }
-}
-
-fn with_scratch_file<E>(work: fn(Path) -> u8 fails E) -> u8 {
-  io.with_temp_folder(folder => work("{folder}/input"))
 }
 
 fn run(shelf: Path, action: Action) -> u8 {
@@ -246,14 +241,14 @@ fn run(shelf: Path, action: Action) -> u8 {
       store.create(shelf)
       0
     }
-    :offer(files, options) => with_scratch_file(file => offer(shelf, file, files, options))
-    :explore(options) => with_scratch_file(file => explore(shelf, file, options))
-    :lend(options) => with_scratch_file(file => lend(shelf, file, options))
+    :offer(files, options) => offer(shelf, files, options)
+    :explore(options) => explore(shelf, options)
+    :lend(options) => lend(shelf, options)
     :status => status(shelf)
     :checkpoints => checkpoints(shelf)
     :history(id) => history(shelf, id)
-    :check(options) => with_scratch_file(file => check(shelf, file, options))
-    :recheck(options) => with_scratch_file(file => recheck(shelf, file, options))
+    :check(options) => check(shelf, options)
+    :recheck(options) => recheck(shelf, options)
   }
 }
 

@@ -13,8 +13,7 @@ const max_line_bytes = 131_000
 pub const max_names = 1_000_000
 pub const max_name_bytes = 100_000_000
 
-// `scratch_file` holds the input of the current run.
-pub data Simulator { command: CommandLine, timeout: Duration, scratch_file: Path }
+pub data Simulator { command: CommandLine, timeout: Duration }
 
 // Each name in `reached` is there once. `errors` is the end of the command's standard error.
 pub type Outcome = reached(List<Text>) | failed(Failure, errors: Text)
@@ -82,7 +81,10 @@ pub spec fn is_always_listed(name: Text) -> Bool {
 }
 
 fn Simulator.run_once(self, input: [u8]) -> Outcome {
-  (line, start) = @command.prepare(@scratch_file, input)
+  @command.with_copy(input, (line, start) => @run_command(line, start))
+}
+
+fn Simulator.run_command(self, line: Command, start: exec.Start) -> Outcome {
   var listing = Listing {}
   result = exec.run_streaming(
     line,

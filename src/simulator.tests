@@ -10,7 +10,7 @@ with Exec, Scripts = FakeExec.new(), Net = FakeStreams.new(), Signals = FakeSign
 fn run_script(script: Script, line: Str = "sim") -> Outcome {
   Exec.register("sim", script)
   command = CommandLine.read(line) else panic("the line is valid")
-  Simulator { command, timeout: 5s, scratch_file: "input" }.run("abc")
+  Simulator { command, timeout: 5s }.run("abc")
 }
 
 test "names are trimmed, and blank lines and repeats are dropped" {
@@ -20,9 +20,16 @@ test "names are trimmed, and blank lines and repeats are dropped" {
 
 test "the input's absolute path takes the place of each pair of braces" {
   expect run_script(Script {}, `sim 'a b' {} --in={}`) == :reached([])
-  path = io.real_path("input")
+  path = Exec.calls[0][2]
   expect path.starts_with("/") and Exec.calls == [["sim", "a b", path, "--in={path}"]]
-  expect io.read_text("input") == "abc"
+}
+
+test "the command's path and its standard input are both a copy of the input" {
+  command = CommandLine.read(`sim {}`) else panic("the line is valid")
+  command.with_copy("abc", (line, start) => {
+    :file(file, :read) = start.input else panic("the input is a file")
+    expect line.words() == ["sim", io.real_path(file)] and io.read_text(file) == "abc"
+  })
 }
 
 test "nothing that a failed run listed counts" {

@@ -12,7 +12,7 @@ test "names that never come again don't pile up from run to run, and no run goes
   run_as_written()
   store.create("s")
   command = CommandLine.read("sim") else panic("the line is valid")
-  simulator = Simulator { command, timeout: 5s, scratch_file: "input" }
+  simulator = Simulator { command, timeout: 5s }
   var tester = Tester.new("ann", store.open_to_edit("s"), simulator)
   Exec.register("sim", Script { steps: [:stdout("steady\n")] })
   expect tester.try_input("x", none) == :admitted(1)

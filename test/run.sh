@@ -131,6 +131,18 @@ for folder in t ./-t 'two words/../t' "$(printf 'not\377text')"; do
   cmp small out
 done
 
+# What a run leaves beside its copy isn't there for the next, and doesn't stay.
+echo 'cat "$1" >> "$1.cov"; sort -u "$1.cov"' > cov
+echo 'mkdir "$1.work" && cp "$1" "$1.work/trace" && cat "$1.work/trace"' > work
+printf 'deep\nreset\n' > deep
+printf 'reset\n' > reset
+mkdir scratch
+expect_exit 0 "$PROGRAM" littered init
+expect_exit 0 env TMPDIR=scratch "$PROGRAM" littered offer --run 'sh cov {}' deep reset
+expect_exit 0 env TMPDIR=scratch "$PROGRAM" littered recheck --run 'sh work {}'
+[ "$(cat out)" = '2 checkpoints covered by 2 inputs (17 bytes)' ]
+rmdir scratch
+
 # An input may be a link that leads out of the temporary folder that this runs in.
 ln -s "$(realpath "$0")" linked
 expect_exit 0 "$PROGRAM" s offer --run true linked
