@@ -73,6 +73,15 @@ fn shallow_simulator() -> u8 {
   0
 }
 
+// Exits with 3 unless its input has a flush.
+fn flush_simulator() -> u8 {
+  [file] = Env.args() else return 2
+  input = io.read("{file}") catch _ { return 2 }
+  if not input.contains("flush") { return 3 }
+  Console.print("flush")
+  0
+}
+
 // A tester that prints what it was given to explore.
 fn print_goal() -> u8 {
   parent = Env.get("SHELF_PARENT") else return 2
@@ -134,6 +143,7 @@ fn other_program(name: Str) -> u8 {
     "changed" => changed_simulator()
     "cat" => cat()
     "shallow" => shallow_simulator()
+    "needs_flush" => flush_simulator()
     "goal" => print_goal()
     "litter" => exit_code_of(littering_simulator)
     "cov" => exit_code_of(covering_simulator)
@@ -1574,4 +1584,19 @@ test "whatever a run leaves behind, every run of every command finds its copy al
 
 fn scratch_files() -> List<Text> {
   main_host().run_function(() => io.list_names(io.temp_folder()) catch e { panic("{e}") })
+}
+
+test "an old example that now passes doesn't hide a new failure" {
+  with_shelf([], () => {
+    write_file("s/failures/exit-3", "flush\n")
+    expect run_command("s explore --run 'needs_flush \{}' --runs 1 --seed 1") == CommandResult {
+      exit_code: 1,
+      stdout: "from nothing: the command failed (exit-3). The shelf's failures/exit-3 is an example\n"
+        + "1 run with seed 1: 0 admitted, 1 failed\n0 checkpoints covered by 0 inputs (0 bytes)\n",
+      stderr: "shelf: every run failed\n",
+    }
+
+    expect run_command("s offer --run 'needs_flush \{}' s/failures/exit-3")
+      == CommandResult { exit_code: 1, stdout: "s/failures/exit-3: the command failed (exit-3)\n" }
+  })
 }
