@@ -1,4 +1,5 @@
 // These tests run the real main on a simulated machine.
+import codec
 import exec { Script }
 import file_details
 import io
@@ -144,6 +145,7 @@ fn other_program(name: Str) -> u8 {
     "cat" => cat()
     "shallow" => shallow_simulator()
     "needs_flush" => flush_simulator()
+    "obedient" => obedient_simulator()
     "goal" => print_goal()
     "litter" => exit_code_of(littering_simulator)
     "cov" => exit_code_of(covering_simulator)
@@ -1598,5 +1600,97 @@ test "an old example that now passes doesn't hide a new failure" {
 
     expect run_command("s offer --run 'needs_flush \{}' s/failures/exit-3")
       == CommandResult { exit_code: 1, stdout: "s/failures/exit-3: the command failed (exit-3)\n" }
+  })
+}
+
+// Ends the way that its input's first word says, and exits with 3 if it doesn't say. It notes each
+// input, in hex.
+fn obedient_simulator() -> u8 {
+  [file] = Env.args() else return 2
+  input = io.read("{file}") catch _ { return 2 }
+  io.append_lines("seen", "{codec.hex(input)}\n") catch _ { return 2 }
+  _ = tasks.sleep(1s)
+  if input.starts_with("hang") { _ = tasks.sleep(1h) }
+  if input.starts_with("other") { return 4 }
+  if not input.starts_with("pass") { return 3 }
+  Console.print("a")
+  0
+}
+
+fn inputs_run() -> List<List<u8>> {
+  (read_file("seen") else "").lines().map(line => codec.from_hex(line) else panic("it's in hex"))
+}
+
+const obedient = "--run 'obedient \{}'"
+
+test "an example is run once, and stays just if it fails in the same way" {
+  example = "{each("pass", "other", "hang", "same")}, and longer than any variation".repeat(3)
+  with_shelf([], () => {
+    write_file("s/failures/exit-3", example)
+    expect run_command("s explore {obedient} --runs 3 --seed 1") == CommandResult {
+      exit_code: 1,
+      stdout: "from nothing: the command failed (exit-3). The shelf's failures/exit-3 is an example\n"
+        + "3 runs with seed 1: 0 admitted, 3 failed\n0 checkpoints covered by 0 inputs (0 bytes)\n",
+      stderr: "shelf: every run failed\n",
+    }
+
+    runs = inputs_run()
+    expect runs.size == 4 and runs[1] == example.bytes
+    expect read_file_bytes("s/failures/exit-3")
+      == runs[if example.starts_with("same") { 1 } else { 0 }]
+    expect read_file("s/failures/exit-4") is none and read_file("s/failures/timeout") is none
+  })
+}
+
+test "the run of an example adds to no count" {
+  with_shelf(["a"], () => {
+    _ = run_command("s offer {sim} a")
+    write_file("s/failures/exit-3", "pass")
+    _ = run_command("s explore {obedient} --runs 1 --seed 1")
+    expect inputs_run().size == 2 and counts() == ["1 1 a"]
+  })
+}
+
+test "of explorers that meet an old example together, only the first replaces it" {
+  with_shelf([], () => {
+    write_file("s/failures/exit-3", "pass")
+    ann = start_command("s explore {obedient} --runs 1 --seed 1")
+    _ = tasks.sleep(500ms)
+    bo = start_command("s explore {obedient} --runs 1 --seed 2")
+    expect ann.wait_for_exit(1m) == 1 and bo.wait_for_exit(1m) == 1
+    expect ann.stdout().contains("is an example") and bo.stdout().contains("is an example")
+    runs = inputs_run()
+    expect runs[0] != runs[1] and read_file_bytes("s/failures/exit-3") == runs[0]
+  })
+}
+
+test "wherever an explorer is stopped, the example is the old one or the new one, whole" {
+  run_as_written()  // Shorter tests try these commands on damaged files.
+  signal = each(unix.SignalKind.kill, unix.SignalKind.term)
+  with_shelf([], () => {
+    write_file("s/failures/exit-3", "pass")
+    Exec.register("newer", Script {})
+    Exec.register_once("newer", Script { code: 3 })
+    ann = start_command("s explore --run newer --runs 1 --seed 1")
+    _ = suspend_anywhere(ann, 200, () => ann.signal(signal))
+    var rng = random.new(1)
+    example = read_file_bytes("s/failures/exit-3")
+    if example != variation.vary(edit rng, []) {
+      expect example == copy "pass".bytes and not ann.stdout().contains("is an example")
+    }
+  })
+}
+
+test "a link or a folder in an example's place is left alone, and isn't named as an example" {
+  mishap = each(Mishap.now_a_link, Mishap.now_a_folder)
+  with_shelf([], () => {
+    write_file("s/failures/elsewhere", "same")
+    main_host().run_function(() => spoil("failures/exit-3", mishap) catch e { panic("{e}") })
+    result = run_command("s explore {obedient} --runs 3 --seed 1")
+    expect result.stdout.starts_with(
+      "from nothing: the command failed (exit-3). No example was kept"
+    )
+    expect result.stdout.contains("3 runs with seed 1") and inputs_run().size == 3
+    expect read_file("s/failures/elsewhere") == "same"
   })
 }
