@@ -28,6 +28,8 @@ None.
 14. On a shelf with nothing stale, that option changes no choice. A tester without it chooses among
     stale checkpoints and others alike.
 15. Nothing that one run leaves beside its copy is there for another run.
+16. The example that `explore` names was seen to fail in that way, and one that does so again is
+    kept.
 
 ## Other rules
 - All the testers of one shelf are assumed to run the same simulator at any one time. It prints one
@@ -66,8 +68,8 @@ None.
   hold one up. `status` may leave out a claim that begins or ends while it looks.
 - Runs are added to the shared counts at the end of a turn or an `offer`, or sooner if together they
   have listed more than one run may. So a tester that's killed loses its latest, as does an `offer`
-  that stops early. The second run of a promising input isn't counted, and nor is a failed run.
-  Deleting the file `tallies` starts the counts again.
+  that stops early. The second run of a promising input isn't counted, and nor is a failed run or
+  the run of an old example, which admits nothing. Deleting the file `tallies` starts the counts again.
 - On an empty shelf, `explore` varies the empty input, and `claim` fails.
 - A replaced input's bytes are deleted, and its record stays. A crash or a failed write can leave
   an extra file in inputs/, which the next `offer`, `explore`, `claim` or `recheck` removes.
@@ -85,6 +87,9 @@ None.
 - `init` refuses a folder that has other files, and leaves an existing shelf's files as they are.
 - A shelf may lose its empty folders, as it does in git. failures/ can be removed to get new
   examples, though one `explore` saves each kind of failure only once.
+- Replacing an example waits for the shelf's lock. If another tester has saved one meanwhile, that
+  one is run in turn. A link, a folder or a file that the user may not read or replace is left in
+  an example's place, and `explore` says "No example was kept" and goes on.
 - No link inside a shelf is followed. A shelf can't be changed through a link that leads out of the
   temporary folder, so name it by its real path there.
 - The exit code is 2 for a wrong command line, and 1 for any other failure. That includes an `offer`

@@ -28,6 +28,8 @@ The command gets the input on standard input, and each `{}` becomes the absolute
 in `--run './sim --stimulus {}'`. It prints the name of each checkpoint that it reached on a line of
 its own, prints nothing else there, and exits with 0 within `--timeout` (10s). An input that makes
 it fail isn't admitted, and `explore` keeps one example of each kind of failure in pool/failures/.
+When it first meets a kind that already has an example, it runs that once. If it no longer fails in
+that way, the input that has just failed takes its place.
 
 Every run finds its copy alone in a new temporary folder, which is removed afterward with whatever
 the run left there. Files that a simulator keeps anywhere else are yours to clear.
@@ -156,6 +158,8 @@ And these are about the steps of one process, whatever the disk and the simulato
   one that was admitted during that turn. It names none only if it varied the empty input.
 - An input is offered with its own bytes and parent, after two good runs, and with just the
   checkpoints that both listed. It's held back only if a run failed, or those gain nothing.
+- `explore` replaces an example of a failure only with the input that has just failed, and only
+  after it has run the old one and seen that it doesn't fail in that way.
 - An offer takes the lock, saves the input, and saves a record that has the input's true size, hash
   and parent and lists exactly the checkpoints that it gained. It admits nothing if there are none.
   Only after it has then saved the checksums does it remove inputs, and never one that holds
@@ -202,6 +206,8 @@ That's meant for accidents, and won't stop someone who edits the checksums too.
   once it's resumed or killed. A tester that's suspended while it has the lock does make them wait.
 - That `explore --for` gives up on the lock at the right time, and leaves the shelf whole.
 - That every run finds its copy alone in its folder, whatever earlier runs left there.
+- That the example which `explore` names was seen to fail in that way, that it's replaced whole, and
+  that explorers which meet it at once keep the first new one.
 - That a run isn't blamed on its input because the tester was suspended.
 - That a lost or edited record is noticed, and that every replaced input is removed.
 - That `check` says "ok" only if the other commands work. That's tried with each file and folder of

@@ -3,6 +3,7 @@ import io
 import random { Rng }
 import tasks
 import ./shelf { InputId }
+import ./simulator { Failure }
 import ./tester { Tester, Verdict }
 import ./variation
 
@@ -99,8 +100,8 @@ fn Explorer.try_variation(edit self, bytes: [u8], parent: InputId?) -> InputId? 
     :failed(failure, errors) => {
       @failed += 1
       if @failures_shown.add(failure.label()) {
-        example = @tester.store.keep_failure(failure.label(), bytes)
-        show("{origin}: {verdict.describe()}. The shelf's {example} is an example")
+        example = @keep_example(failure, bytes)
+        show("{origin}: {verdict.describe()}. {example}")
         if not errors.is_blank() { io.print_error(errors.trim_end()) }
       }
     }
@@ -108,6 +109,17 @@ fn Explorer.try_variation(edit self, bytes: [u8], parent: InputId?) -> InputId? 
   }
 
   none
+}
+
+// Returns a sentence that says where the example is.
+fn Explorer.keep_example(edit self, failure: Failure, bytes: [u8]) -> Text {
+  file = @tester.keep_example(failure, bytes) catch io.Error(e) {
+    // What can't be run or replaced is left for the user, and is no reason to stop exploring.
+    if e.reason is not :link | :is_folder | :not_file | :denied { fail e }
+    return "No example was kept: {e}"
+  }
+
+  "The shelf's {file} is an example"
 }
 
 // A buffered line could be flushed while we hold the shelf's lock, and then a slow reader, such as

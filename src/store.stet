@@ -4,7 +4,7 @@
 //     records/000007.json  the 7th admission or recheck. A record is never changed or removed
 //     records.sha256       a checksum for each record, so that a lost or edited one is noticed
 //     inputs/000007        the bytes of input 7, until it has been replaced
-//     failures/exit-3      the first variation that made the simulator fail in that way
+//     failures/exit-3      a variation that made the simulator fail in that way
 //     failures/input-7     a copy of input 7, which failed in a recheck
 //     claims/, tallies     see claims.stet and tallies.stet
 //
@@ -123,6 +123,8 @@ fn parse_record(saved: [u8]) -> Event? {
 }
 
 pub fn input_file(id: InputId) -> Text { "inputs/{id.zero_pad(6)}" }
+
+pub fn example_file(kind: Str) -> Text { "failures/{kind}" }
 
 fn parse_id(name: Str) -> InputId? {
   id = try InputId.of(try name.parse_digits(10))
@@ -399,15 +401,23 @@ pub fn Store.read_input(edit self, id: InputId) -> List<u8>? {
   bytes
 }
 
-// Saves an input that failed the simulator, unless the shelf has one of that kind. Returns the
-// file.
-pub fn Store.keep_failure(self, kind: Str, bytes: [u8]) -> Text {
-  file = "failures/{kind}"
+// Saves an input that failed the simulator as `file`, in place of `outdated` or of nothing. Returns
+// false, and saves nothing, if that's no longer what is there.
+pub fn Store.save_example(edit self, file: Str, bytes: [u8], outdated: [u8]?) -> Bool {
   @folder.make_folders("failures")  // The user may have removed it, to get new examples.
+  if outdated is none {
+    @folder.save_new(file, bytes) catch e {
+      if e.reason is :exists { return false }
+      if e.reason is not :busy { fail e }  // If it's busy, another tester is saving one right now.
+    }
 
-  // If it's busy, another tester is saving one right now.
-  @folder.save_new(file, bytes) catch io.Error { reason: :exists | :busy, .. } {}
-  file
+    return true
+  }
+
+  _lock = @lock()
+  if @read_if_there(file) != outdated { return false }
+  @folder.save(file, bytes)
+  true
 }
 
 // Saves a copy of an input that failed in a recheck. The caller holds the lock.
