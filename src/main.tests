@@ -1694,3 +1694,19 @@ test "a link or a folder in an example's place is left alone, and isn't named as
     expect read_file("s/failures/elsewhere") == "same"
   })
 }
+
+const not_counted = "shelf: the latest runs weren't counted, since the shelf's lock was busy\n"
+
+test "an explorer that's stopped while the lock is held says plainly that its runs weren't counted" {
+  with_shelf(["a"], () => {
+    _ = run_command("s offer {sim} a")
+    Exec.register("steady", Script { steps: [:sleep(100ms), :stdout("a\n")] })
+    ann = start_command("s explore --run steady --seed 1")
+    _ = tasks.sleep(3s)
+    _ = hold_lock()
+    _ = tasks.sleep(2s)
+    ann.signal(:term)
+    expect ann.wait_for_exit(5s) == 143 and ann.stderr() == not_counted
+    expect scratch_files().is_empty()
+  })
+}
