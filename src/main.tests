@@ -1710,3 +1710,44 @@ test "an explorer that's stopped while the lock is held says plainly that its ru
     expect scratch_files().is_empty()
   })
 }
+
+test "whatever an explorer is doing at a signal, it ends in 5 s, and counts its runs or says so" {
+  run_as_written()  // Shorter tests try these commands on damaged files.
+  signal = each(unix.SignalKind.int, unix.SignalKind.term, unix.SignalKind.hup)
+  is_released = each(false, true)
+
+  // By then it's in a run that's slow to stop, or waiting to offer, or waiting to count its runs.
+  (turn, listed) = each((100, "a\n"), (100, "new\n"), (2, "a\n"))
+  with_shelf([], () => {
+    write_file("empty", "")
+    Exec.register("steady", Script { steps: [:stdout("a\n")] })
+    _ = run_command("s offer --run steady empty")
+    Exec.register_once("steady", Script { steps: [:stdout("a\n")] })
+    Exec.register("steady", Script { steps: [:sleep(2s), :stdout(listed)], ignores_signals: true })
+    ann = start_command("s explore --run steady --turn {turn} --seed 1")
+    _ = tasks.sleep(1s)
+    holder = hold_lock()
+    _ = tasks.sleep(5500ms)
+    ann.signal(signal)
+    expect ann.wait_for_exit(4s) is none
+    if is_released { holder.signal(:kill) }
+    expect ann.wait_for_exit(900ms) == Int(signal.exit_code()) and scratch_files().is_empty()
+    expect ann.stderr() == if is_released { "" } else { not_counted }
+
+    runs = first_number(ann.stdout()) else panic("the totals are printed")
+    expect counts() == ["{if not is_released { 1 } else { 1 + runs }} 1 a"]
+  })
+}
+
+test "wherever an explorer is asked to stop, each of its runs is counted once" {
+  run_as_written()  // Shorter tests try these commands on damaged files.
+  with_shelf([], () => {
+    write_file("empty", "")
+    Exec.register("constant", Script { steps: [:stdout("a\n")] })
+    _ = run_command("s offer --run constant empty")
+    ann = start_command("s explore --run constant --runs 1 --seed 1 --timeout 1h")
+    _ = suspend_anywhere(ann, 160, () => ann.signal(:term))
+    runs = first_number(ann.stdout()) else return
+    expect ann.stderr() == "" and first_number(counts()[0]) == 1 + runs
+  })
+}
