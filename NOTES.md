@@ -75,6 +75,8 @@ None.
   an extra file in inputs/, which the next `offer`, `explore`, `claim` or `recheck` removes.
 - At Ctrl-C, SIGTERM or SIGHUP, a tester finishes the admission that it has begun, if that takes
   under 5 s. A second Ctrl-C counts as a crash.
+- After such a signal, `explore` waits for the lock until 4.5 s have passed. If it can't count its
+  latest runs by then, it says so on standard error, and still prints its totals.
 - A shelf whose records or inputs are found missing or edited is reported as damaged, and isn't
   repaired. Restore the file, or offer its inputs to a new shelf.
 - `check` also fails if the lock file or a subfolder is something else, such as a link. It doesn't

@@ -118,7 +118,8 @@ and the checkpoint in `SHELF_CHECKPOINT`. This one makes a single variation:
 Writers take turns with the shelf's lock, and wait for a tester that's suspended while it has it.
 But once `--for` is up, counting from the start of the command, and a wait has lasted 10 s,
 `explore` gives up and exits with 1. What it had admitted stays, and what it had yet to offer or
-count is lost.
+count is lost. At Ctrl-C, SIGTERM or SIGHUP, `explore` stops within 5 s, and says so if a busy lock
+kept it from counting its latest runs.
 
 For several users, give the folder to their group with `chmod g+ws` before `init`, and have them
 all use `umask 002`. The modes that this gives the files are tested, but a real second user isn't,
@@ -204,7 +205,8 @@ That's meant for accidents, and won't stop someone who edits the checksums too.
 - That a claim lasts for the whole of a turn or of your tester's run, and ends with its process.
 - That `status` and the other readers answer while a tester is suspended, and that writers go on
   once it's resumed or killed. A tester that's suspended while it has the lock does make them wait.
-- That `explore --for` gives up on the lock at the right time, and leaves the shelf whole.
+- That `explore --for` gives up on the lock at the right time, and leaves the shelf whole, and that
+  at a signal `explore` ends in time, and counts each run once or says that it couldn't.
 - That every run finds its copy alone in its folder, whatever earlier runs left there.
 - That the example which `explore` names was seen to fail in that way, that it's replaced whole, and
   that explorers which meet it at once keep the first new one.

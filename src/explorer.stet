@@ -7,6 +7,9 @@ import ./simulator { Failure }
 import ./tester { Tester, Verdict }
 import ./variation
 
+// Of the time that's left after a signal, this much is kept for printing the totals and exiting.
+const time_to_end = 500ms
+
 // With neither limit, it goes on until it's canceled.
 pub data Plan {
   max_runs: Int?,
@@ -33,12 +36,26 @@ pub fn Explorer.new(take tester: Tester, plan: Plan) -> Explorer {
 
 pub fn Explorer.run(edit self) {
   while not @is_done() {
-    @take_turn() catch e {
+    {
+      @take_turn()
+      @tester.report_runs()
+    } catch e {
       // Being canceled is the usual way to stop, and makes the call that it interrupts fail.
       if not tasks.is_canceled() { fail e }
     }
+  }
 
-    as_cleanup(() => @tester.report_runs())
+  if tasks.is_canceled() { as_cleanup(() => @report_last_runs()) }
+}
+
+// Gives up on the lock while there's still time to end properly.
+fn Explorer.report_last_runs(edit self) {
+  wait = max(tasks.deadline_left() - time_to_end, 0s)
+  tasks.limit_waits(wait, () => @tester.report_runs()) catch io.Error {
+    reason: :busy | :canceled,
+    ..,
+  } {
+    Log.line("shelf: the latest runs weren't counted, since the shelf's lock was busy")
   }
 }
 

@@ -140,7 +140,9 @@ pub fn Tester.report_runs(edit self) {
   @drop_outdated_runs()
   var shared_counts = tallies.load(@store)
   shared_counts.add_runs(@store.shelf, @unreported)
-  tallies.save(@store, shared_counts)
+
+  // A save that's interrupted may have taken effect, and these would then be added again.
+  as_cleanup(() => tallies.save(@store, shared_counts))
   @unreported.clear()
   @unreported_bytes = 0
 }

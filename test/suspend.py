@@ -14,6 +14,7 @@ ENV = {**os.environ, "TMPDIR": os.getcwd()}  # A killed tester leaves its scratc
 PATIENCE = 30  # Seconds. A command that waits for a suspended tester would never end.
 WAITING = b"shelf: waiting for the shelf's lock, which a suspended tester may have\n"
 GAVE_UP = b"shelf: gave up waiting for the shelf's lock\n"
+NOT_COUNTED = b"shelf: the latest runs weren't counted, since the shelf's lock was busy\n"
 started = []
 
 
@@ -91,6 +92,19 @@ try:
     expect_admitted(offer)
     assert b"nobody is exploring" in shelf("status")
     shelf("check", "--run", "cat")
+
+    # An explorer that's stopped while the lock is held ends in time, and leaves nothing behind.
+    os.mkdir("scratch")
+    ENV["TMPDIR"] = "scratch"
+    simulator = "sh -c 'echo >> runs; echo a'"
+    stopped = start("explore", "--run", simulator, "--turn", "1000000", stderr=subprocess.PIPE)
+    while not Path("runs").exists() or Path("runs").stat().st_size < 10:
+        time.sleep(0.05)
+    with open("s/shelf.lock") as lock:
+        fcntl.flock(lock, fcntl.LOCK_EX)
+        stopped.terminate()
+        assert stopped.communicate(timeout=PATIENCE)[1] == NOT_COUNTED
+    assert stopped.returncode == -signal.SIGTERM and os.listdir("scratch") == []
 finally:
     for process in started:
         process.kill()
