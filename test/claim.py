@@ -3,6 +3,7 @@
 import os
 import subprocess
 import tempfile
+from contextlib import suppress
 from pathlib import Path
 
 PROGRAM = os.environ["PROGRAM"]
@@ -34,9 +35,24 @@ class Claim:
         return subprocess.check_output(command, cwd=self.folder, text=True, timeout=PATIENCE)
 
     def finish(self):
-        """Returns the exit code, the output and the errors."""
+        """Returns the exit code, the output and the errors, and checks that nothing is left."""
         output, errors = self.process.communicate(timeout=PATIENCE)
+        expect(self.processes(), [])
+        expect(os.listdir(self.folder / "scratch"), [])
+        assert not self.is_held()
         return self.process.returncode, output, errors
+
+    def is_held(self):
+        return "nobody is exploring" not in self.shelf("status")
+
+    def processes(self):
+        """Returns the tester's processes, which are known by their working folder."""
+        found = []
+        for pid in filter(str.isdigit, os.listdir("/proc")):
+            with suppress(OSError):
+                if Path(f"/proc/{pid}/cwd").readlink() == self.folder:
+                    found.append(int(pid))
+        return found
 
 
 def expect(found, expected):
@@ -45,3 +61,11 @@ def expect(found, expected):
 
 expect(Claim("sleep 5 & exit 7").finish(), (7, "", LEFT_RUNNING))
 expect(Claim("sleep 5 & kill -9 $$").finish(), (137, "", LEFT_RUNNING))
+
+# However a tester ends, and whatever it leaves running, its code is passed on. Only 0 isn't.
+ENDINGS = {"exit 0": 0, "exit 1": 1, "exit 127": 127, "exit 255": 255, "kill -TERM $$": 143}
+LEFTOVERS = ["", "sleep 60 &", "(sleep 60 > /dev/null 2>&1 &)", "setsid sleep 60 &"]
+for ending, code in ENDINGS.items():
+    for leftover in LEFTOVERS:
+        result = Claim(f"{leftover}\necho ran\n{ending}").finish()
+        expect(result, (code or 1, "ran\n", LEFT_RUNNING) if leftover else (code, "ran\n", ""))
