@@ -96,7 +96,9 @@ None.
   temporary folder, so name it by its real path there.
 - The exit code is 2 for a wrong command line, and 1 for any other failure. That includes an `offer`
   or a `recheck` in which any run failed, an `explore` in which all did, and a `check` that found a
-  fault. An input that gains nothing isn't a failure. `claim` passes on its tester's code.
+  fault. An input that gains nothing isn't a failure. `claim` passes on its tester's code, or
+  128 plus the signal that killed it. If the tester left a process running, `claim` kills that and
+  says so, and gives 1 in place of 0.
 - `offer` stops at a file that it can't read, and keeps what it has already admitted.
 - The path of a copy is different in every run. A tester that gets SIGKILL during a run leaves that
   run's scratch folder in the temporary folder.

@@ -20,10 +20,7 @@ pub CommandLine is Shown, FromText {
 pub data CannotRun { program: Text, cause: exec.FailureCause }
 
 pub CannotRun is Shown {
-  fn text(self) -> LogLine {
-    if @cause is :output_incomplete { return "{@program} left a process running, which was killed" }
-    "can't run {@program}: {@cause}"
-  }
+  fn text(self) -> LogLine { "can't run {@program}: {@cause}" }
 }
 
 // Calls `run` with a command that has the path of a copy of the input in place of each {}, and
@@ -41,21 +38,5 @@ pub fn CommandLine.with_copy<T: Owned, E>(
 
     // In a tree, all that the command starts ends with it, even if this process is killed.
     run(command, exec.Start { input: :file(file, :read), group: :tree(0s) })
-  })
-}
-
-// Runs the command with this program's output, and returns its exit code as a shell would.
-pub fn CommandLine.run_to_end(self, input: [u8], env: List<exec.Variable>) -> u8 {
-  @with_copy(input, (command, start) => {
-    result = exec.run(command, exec.Start {
-      ..start,
-      output: :inherit,
-      error: :inherit,
-      env,
-    }) catch e {
-      fail CannotRun { program: @program, cause: e.reason }
-    }
-
-    u8(result.code())
   })
 }

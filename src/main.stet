@@ -1,6 +1,5 @@
 // The command line.
 import cli
-import exec
 import io
 import printf
 import sockets
@@ -10,6 +9,7 @@ import ./audit
 import ./claims
 import ./command { CommandLine }
 import ./explorer { Explorer, Plan }
+import ./guest
 import ./recheck { Recheck }
 import ./reports
 import ./shelf { InputId, Refusal }
@@ -167,10 +167,7 @@ fn lend(shelf: Path, options: ClaimOptions) -> u8 {
   held = claims.acquire(edit opened, options.name else default_name(), options.skips_stale)
     else return io.report(1, "shelf: there's nothing to claim, so offer an input first")
 
-  options.tester.run_to_end(held.bytes, [
-    exec.Variable { name: "SHELF_PARENT", value: "{held.input}" },
-    exec.Variable { name: "SHELF_CHECKPOINT", value: held.checkpoint },
-  ])
+  guest.run(options.tester, held)
 }
 
 fn status(shelf: Path) -> u8 {
