@@ -1,8 +1,10 @@
 #!/usr/bin/env python3
 """Runs real testers under `claim`, and checks how they end."""
 import os
+import signal
 import subprocess
 import tempfile
+import time
 from contextlib import suppress
 from pathlib import Path
 
@@ -34,6 +36,10 @@ class Claim:
         command = [PROGRAM, "s", *arguments]
         return subprocess.check_output(command, cwd=self.folder, text=True, timeout=PATIENCE)
 
+    def wait_for(self, name):
+        """Waits until the tester has made this file."""
+        wait_until(lambda: (self.folder / name).exists())
+
     def finish(self):
         """Returns the exit code, the output and the errors, and checks that nothing is left."""
         output, errors = self.process.communicate(timeout=PATIENCE)
@@ -55,6 +61,13 @@ class Claim:
         return found
 
 
+def wait_until(condition):
+    deadline = time.monotonic() + PATIENCE
+    while not condition():
+        assert time.monotonic() < deadline, "it didn't happen in time"
+        time.sleep(0.02)
+
+
 def expect(found, expected):
     assert found == expected, f"expected {expected!r}, but got {found!r}"
 
@@ -69,3 +82,9 @@ for ending, code in ENDINGS.items():
     for leftover in LEFTOVERS:
         result = Claim(f"{leftover}\necho ran\n{ending}").finish()
         expect(result, (code or 1, "ran\n", LEFT_RUNNING) if leftover else (code, "ran\n", ""))
+
+# The file is made once there's a `sleep` to get the signal.
+claim = Claim("trap 'sleep 2; echo saved; exit' TERM; sh -c ': > ready; exec sleep 30' & wait")
+claim.wait_for("ready")
+claim.process.terminate()
+expect(claim.finish(), (-signal.SIGTERM, "saved\n", ""))
