@@ -5,6 +5,7 @@ import file_details
 import io
 import random
 import sim as simulation
+import sockets
 import system
 import tasks
 import unix
@@ -146,6 +147,7 @@ fn other_program(name: Str) -> u8 {
     "shallow" => shallow_simulator()
     "needs_flush" => flush_simulator()
     "obedient" => obedient_simulator()
+    "saver" => saving_tester()
     "goal" => print_goal()
     "litter" => exit_code_of(littering_simulator)
     "cov" => exit_code_of(covering_simulator)
@@ -1749,5 +1751,34 @@ test "wherever an explorer is asked to stop, each of its runs is counted once" {
     _ = suspend_anywhere(ann, 160, () => ann.signal(:term))
     runs = first_number(ann.stdout()) else return
     expect ann.stderr() == "" and first_number(counts()[0]) == 1 + runs
+  })
+}
+
+// A tester that takes the given number of milliseconds to save its work once it's asked to stop.
+fn saving_tester() -> u8 {
+  [word] = Env.args() else return 2
+  time = Duration.from_ms(word.to_int() else return 2)
+  _ = sockets.receive_signals([:term], signals => {
+    _ = signals.next()
+    tasks.sleep(time)
+  })
+
+  Console.print("saved")
+  0
+}
+
+test "at a signal, a tester has 5 s to finish, and its claim lasts just as long as it does" {
+  run_as_written()  // Shorter tests try these commands on damaged files.
+  signal = each(unix.SignalKind.int, unix.SignalKind.term, unix.SignalKind.hup)
+  needed = each(600ms, 2s, 4800ms, 5200ms, 1h)
+  with_shelf(["a"], () => {
+    _ = run_command("s offer {sim} a")
+    ann = start_command("s claim --name ann --tester 'saver {needed.ms()}'")
+    expect explored() == ["ann 1 a"]
+    ann.signal(signal)
+    expect explored(min(needed, 5s) - 300ms) == ["ann 1 a"]
+    expect ann.wait_for_exit(600ms) == Int(signal.exit_code()) and ann.stderr() == ""
+    expect ann.stdout() == if needed < 5s { "saved\n" } else { "" }
+    expect explored_now().is_empty() and scratch_files().is_empty()
   })
 }

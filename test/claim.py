@@ -1,11 +1,15 @@
 #!/usr/bin/env python3
 """Runs real testers under `claim`, and checks how they end."""
+import fcntl
 import os
+import shlex
 import signal
 import subprocess
 import tempfile
 import time
+from concurrent.futures import ThreadPoolExecutor
 from contextlib import suppress
+from itertools import product
 from pathlib import Path
 
 PROGRAM = os.environ["PROGRAM"]
@@ -52,11 +56,12 @@ class Claim:
         return "nobody is exploring" not in self.shelf("status")
 
     def processes(self):
-        """Returns the tester's processes, which are known by their working folder."""
+        """Returns the tester's processes, which are known by their variables."""
+        marks = {b"SHELF_PARENT=1", b"TMPDIR=" + bytes(self.folder / "scratch")}
         found = []
         for pid in filter(str.isdigit, os.listdir("/proc")):
             with suppress(OSError):
-                if Path(f"/proc/{pid}/cwd").readlink() == self.folder:
+                if marks <= set(Path(f"/proc/{pid}/environ").read_bytes().split(b"\0")):
                     found.append(int(pid))
         return found
 
@@ -88,3 +93,47 @@ claim = Claim("trap 'sleep 2; echo saved; exit' TERM; sh -c ': > ready; exec sle
 claim.wait_for("ready")
 claim.process.terminate()
 expect(claim.finish(), (-signal.SIGTERM, "saved\n", ""))
+
+# Each of these starts `work` in a different way. All but the first end at once when signaled.
+STARTS = ["exec work", "work & wait", "(work &); sleep 60", "setsid work & wait"]
+SAVING = "trap 'sleep 2; echo saved; exit' TERM; sh -c ': > ready; exec sleep 60' & wait"
+STUBBORN = "trap '' INT TERM HUP; : > ready; sleep 60"
+CROWDED = "for n in $(seq 200); do setsid sleep 60 & done; " + STUBBORN  # It's slow to kill.
+
+
+def start_work(start, work):
+    claim = Claim(f"export WORK={shlex.quote(work)}\n" + start.replace("work", 'sh -c "$WORK"'))
+    claim.wait_for("ready")
+    return claim
+
+
+def wait_for_release(claim):
+    """Checks that the tester's processes are gone at the very moment that its claim ends."""
+    with open(claim.folder / "s/claims/1") as held:
+        fcntl.flock(held, fcntl.LOCK_SH)
+        expect(claim.processes(), [])
+
+
+def stop(start, work, sent):
+    claim = start_work(start, work)
+    began = time.monotonic()
+    claim.process.send_signal(sent)
+    wait_for_release(claim)
+    expect(claim.finish(), (-sent, "saved\n" if work == SAVING else "", ""))
+    assert time.monotonic() - began >= (2 if work == SAVING else 5)
+
+
+def kill(start, kill_with):
+    claim = start_work(start, CROWDED)
+    kill_with(claim.process.pid, signal.SIGKILL)
+    wait_for_release(claim)
+    claim.process.communicate(timeout=PATIENCE)
+
+
+SIGNALS = [signal.SIGINT, signal.SIGTERM, signal.SIGHUP]
+for sent in SIGNALS:
+    signal.signal(sent, signal.SIG_DFL)  # One that's ignored here would be ignored by `claim`.
+with ThreadPoolExecutor(8) as pool:
+    list(pool.map(lambda case: stop(*case), product(STARTS, [SAVING, STUBBORN], SIGNALS)))
+for case in product(STARTS, [os.kill, os.killpg]):
+    kill(*case)
