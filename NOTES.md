@@ -30,6 +30,7 @@ None.
 15. Nothing that one run leaves beside its copy is there for another run.
 16. The example that `explore` names was seen to fail in that way, and one that does so again is
     kept.
+17. No tester's process outlives its claim.
 
 ## Other rules
 - All the testers of one shelf are assumed to run the same simulator at any one time. It prints one
@@ -75,6 +76,8 @@ None.
   an extra file in inputs/, which the next `offer`, `explore`, `claim` or `recheck` removes.
 - At Ctrl-C, SIGTERM or SIGHUP, a tester finishes the admission that it has begun, if that takes
   under 5 s. A second Ctrl-C counts as a crash.
+- Under `claim`, a second Ctrl-C kills the tester's processes at once, as SIGKILL does. They inherit
+  descriptor 10, which keeps the claim until they're gone.
 - After such a signal, `explore` waits for the lock until 4.5 s have passed. If it can't count its
   latest runs by then, it says so on standard error, and still prints its totals.
 - A shelf whose records or inputs are found missing or edited is reported as damaged, and isn't

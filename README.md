@@ -115,6 +115,10 @@ and the checkpoint in `SHELF_CHECKPOINT`. This one makes a single variation:
     out/shelf pool claim --tester 'sh -c "{ cat; echo fr; } > mine &&
       out/shelf pool offer --run demo/fifo --parent $SHELF_PARENT mine"'
 
+`claim` exits with its tester's code. Any process that the tester leaves running is killed and
+reported, and then 0 becomes 1. At Ctrl-C, SIGTERM or SIGHUP, the tester and its processes get
+SIGTERM, and have 5 s to finish before they're killed. The claim lasts until they're gone.
+
 Writers take turns with the shelf's lock, and wait for a tester that's suspended while it has it.
 But once `--for` is up, counting from the start of the command, and a wait has lasted 10 s,
 `explore` gives up and exits with 1. What it had admitted stays, and what it had yet to offer or
@@ -203,6 +207,8 @@ That's meant for accidents, and won't stop someone who edits the checksums too.
 - That Ctrl-C or SIGTERM leaves just the collection in inputs/, and that the next writer clears away
   what a kill has left there, without taking a good input for a half-saved one.
 - That a claim lasts for the whole of a turn or of your tester's run, and ends with its process.
+- That your tester's processes have 5 s to finish and never outlive its claim, even if `claim` is
+  killed, and that its exit code is passed on.
 - That `status` and the other readers answer while a tester is suspended, and that writers go on
   once it's resumed or killed. A tester that's suspended while it has the lock does make them wait.
 - That `explore --for` gives up on the lock at the right time, and leaves the shelf whole, and that

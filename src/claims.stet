@@ -1,7 +1,9 @@
 // Who is exploring what. A claim is a numbered file in the shelf's claims/ that its tester keeps
 // locked. The kernel drops the lock however the tester ends, so no claim needs a timeout.
+import exec
 import io
 import json { Json }
+import net
 import ./checksums { fingerprint }
 import ./choice
 import ./shelf { InputId }
@@ -20,6 +22,14 @@ pub type Held {
   pub readonly input: InputId,
   pub readonly bytes: List<u8>,
   locked_file: io.File,
+}
+
+// Returns a descriptor that also keeps the claim, in whichever processes have it.
+pub fn Held.share(self) -> net.Conn {
+  match Exec.from_file(@locked_file.handle, @locked_file.size()) {
+    :ok(descriptor) => descriptor
+    :failed(reason) => fail @locked_file.error(reason)
+  }
 }
 
 // The files in claims/, by whether a tester still holds them.

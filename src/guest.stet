@@ -1,22 +1,36 @@
 // Runs a tester of the user's own, for `claim`.
 import exec
+import io
+import tasks
 import ./claims { Held }
 import ./command { CannotRun, CommandLine }
 
+// After a signal, the tester's processes have this long before they're killed.
+pub const time_to_finish = 5s
+
+// Scripts use the lower descriptors for files of their own.
+const claim_descriptor = 10
+
+const stopping = tasks.Notify.new()
+
 // Runs the tester with this program's output, and returns its exit code as a shell would.
 pub fn run(tester: CommandLine, held: Held) -> u8 {
-  tester.with_copy(held.bytes, (command, start) => {
+  // The tree keeps this open, so the claim outlasts its processes even if this one is killed.
+  lock = held.share()
+  with_lasting_copy(tester, held.bytes, (command, start) => {
     options = exec.Start {
       ..start,
       output: :inherit,
       error: :inherit,
+      extra_fds: [lock.id()],
+      first_extra_fd: claim_descriptor,
       env: [
         exec.Variable { name: "SHELF_PARENT", value: "{held.input}" },
         exec.Variable { name: "SHELF_CHECKPOINT", value: held.checkpoint },
       ],
     }
 
-    result = exec.run(command, options) catch e {
+    result = exec.run(command, options, stop: exec.StopOptions { grace: time_to_finish }) catch e {
       if e.result.code() < 0 { fail CannotRun { program: tester.program, cause: e.reason } }
       e.result
     }
@@ -26,4 +40,24 @@ pub fn run(tester: CommandLine, held: Held) -> u8 {
     Log.line("shelf: the tester left a process running, which was killed")
     max(code, 1)
   })
+}
+
+// Like `with_copy`, but a cancel only reaches `run`. The tester may use up all the time that a
+// canceled task has for its cleanup, and the folder still has to be removed.
+fn with_lasting_copy<E>(
+  tester: CommandLine,
+  input: [u8],
+  run: fn(Command, exec.Start) -> u8 fails E | io.Error,
+) -> u8 {
+  stopping.watch(
+    watch => tasks.cancel_when(
+      () => tasks.uncanceled(forever, () => tester.with_copy(input, (command, start) => {
+        tasks.cancel_when(() => run(command, start), () => { _ = watch.wait() })
+      })),
+      () => {
+        _ = tasks.sleep(forever)
+        stopping.wake_all()
+      },
+    )
+  )
 }

@@ -251,7 +251,10 @@ fn run(shelf: Path, action: Action) -> u8 {
 
 fn main() -> u8 {
   options = cli.read<Options>("shelf") catch e { return cli.report(e) }
-  (exit_code, received) = sockets.until_signal([:int, :term, :hup], 5s, () => {
+
+  // `claim` has to outlast its tester, and then clean up.
+  grace = if options.action is :lend(_) { guest.time_to_finish + 5s } else { 5s }
+  (exit_code, received) = sockets.until_signal([:int, :term, :hup], grace, () => {
     run(options.shelf.path(), options.action) catch e {
       if e is io.Error { reason: :closed, .. } { return closed_pipe_code }
 
