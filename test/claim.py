@@ -16,6 +16,12 @@ PROGRAM = os.environ["PROGRAM"]
 PATIENCE = 30  # Seconds.
 LEFT_RUNNING = "shelf: the tester left a process running, which was killed\n"
 
+# The runtime prints this in a development build, such as `stet test` makes, and in no other.
+DEVELOPMENT_NOTE = (
+    "Exec: a child started with group: :tree exited, and the processes that it left running were "
+    "killed. They may have had more output to write. (said once an hour)\n"
+)
+
 
 class Claim:
     """Runs a shell script as the tester, in a new folder that has a shelf of its own."""
@@ -50,7 +56,7 @@ class Claim:
         expect(self.processes(), [])
         expect(os.listdir(self.folder / "scratch"), [])
         assert not self.is_held()
-        return self.process.returncode, output, errors
+        return self.process.returncode, output, errors.replace(DEVELOPMENT_NOTE, "")
 
     def is_held(self):
         return "nobody is exploring" not in self.shelf("status")
