@@ -60,8 +60,8 @@ None.
 - Such a tester shares an input sooner than take a stale checkpoint. An input that another tester
   has claimed for a stale checkpoint still counts as busy.
 - A claim is on a checkpoint, and outlasts the replacement of its input.
-- A suspended tester keeps its claim. If it has the shelf's lock just then, every `offer`, `explore`,
-  `claim` and `recheck` waits until it's resumed or killed, and says so after 10 s. Only
+- A suspended tester keeps its claim. If it has the shelf's lock just then, every `offer`,
+  `explore`, `claim` and `recheck` waits until it's resumed or killed, and says so after 10 s. Only
   `explore --for` ever gives up. It has given that notice by then, and prints no totals.
 - A run that fails is tried once more if its tester was suspended meanwhile. A pause with no signal,
   as in a frozen cgroup, is only noticed if it ends over 2 s after the run's `--timeout`.
@@ -70,16 +70,20 @@ None.
 - Runs are added to the shared counts at the end of a turn or an `offer`, or sooner if together they
   have listed more than one run may. So a tester that's killed loses its latest, as does an `offer`
   that stops early. The second run of a promising input isn't counted, and nor is a failed run or
-  the run of an old example, which admits nothing. Deleting the file `tallies` starts the counts again.
+  the run of an old example, which admits nothing. Deleting the file `tallies` starts the counts
+  again.
 - On an empty shelf, `explore` varies the empty input, and `claim` fails.
 - A replaced input's bytes are deleted, and its record stays. A crash or a failed write can leave
   an extra file in inputs/, which the next `offer`, `explore`, `claim` or `recheck` removes.
 - At Ctrl-C, SIGTERM or SIGHUP, a tester finishes the admission that it has begun, if that takes
   under 5 s. A second Ctrl-C counts as a crash.
-- Under `claim`, a second Ctrl-C kills the tester's processes at once, as SIGKILL does. They inherit
-  descriptor 10, which keeps the claim until they're gone.
 - After such a signal, `explore` waits for the lock until 4.5 s have passed. If it can't count its
   latest runs by then, it says so on standard error, and still prints its totals.
+- Under `claim`, a second Ctrl-C kills the tester's processes at once, as SIGKILL does. They may
+  inherit descriptor 10, which keeps the claim until they're gone.
+- A Ctrl-C or a Ctrl-Z that reaches a tester also interrupts or stops the script around `claim`.
+- Rule 17 can't cover a process that the user may not kill, as under sudo, or SIGKILL to the
+  `stet-exec` process that watches over the tester's.
 - A shelf whose records or inputs are found missing or edited is reported as damaged, and isn't
   repaired. Restore the file, or offer its inputs to a new shelf.
 - `check` also fails if the lock file or a subfolder is something else, such as a link. It doesn't

@@ -119,6 +119,23 @@ and the checkpoint in `SHELF_CHECKPOINT`. This one makes a single variation:
 reported, and then 0 becomes 1. At Ctrl-C, SIGTERM or SIGHUP, the tester and its processes get
 SIGTERM, and have 5 s to finish before they're killed. The claim lasts until they're gone.
 
+At a terminal, a tester can prompt on /dev/tty and draw a screen, and Ctrl-Z and `fg` pause and
+resume it. It has the terminal from the start if `claim` is a job by itself and prints there. In a
+script or a pipeline, it gets the terminal when it first needs it, as to read it or change its
+settings. While it has the terminal, Ctrl-C reaches it as SIGINT in place of SIGTERM, and it has the
+same 5 s.
+
+So that its processes always end with the claim, a tester has a process group of its own. That has
+these limits:
+
+- While it has the terminal, the rest of its script or pipeline, such as a pager, can't use it. If
+  `claim` gets SIGKILL just then, they don't get it back.
+- If it needs the terminal in the background, a `claim` that leads its job stops until `fg`. Any
+  other, as in a script, stops the tester and exits with 1. So does one whose script has another
+  tester on the terminal. Run such testers in the foreground, one at a time.
+- As in a shell script, a command under `timeout` is stopped if it uses the terminal, and `claim`
+  can't tell. Write `timeout --foreground`.
+
 Writers take turns with the shelf's lock, and wait for a tester that's suspended while it has it.
 But once `--for` is up, counting from the start of the command, and a wait has lasted 10 s,
 `explore` gives up and exits with 1. What it had admitted stays, and what it had yet to offer or
@@ -209,6 +226,7 @@ That's meant for accidents, and won't stop someone who edits the checksums too.
 - That a claim lasts for the whole of a turn or of your tester's run, and ends with its process.
 - That your tester's processes have 5 s to finish and never outlive its claim, even if `claim` is
   killed, and that its exit code is passed on.
+- Prompts, screens, Ctrl-C and Ctrl-Z, which are tried with a real shell on a terminal.
 - That `status` and the other readers answer while a tester is suspended, and that writers go on
   once it's resumed or killed. A tester that's suspended while it has the lock does make them wait.
 - That `explore --for` gives up on the lock at the right time, and leaves the shelf whole, and that

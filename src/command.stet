@@ -40,3 +40,12 @@ pub fn CommandLine.with_copy<T: Owned, E>(
     run(command, exec.Start { input: :file(file, :read), group: :tree(0s) })
   })
 }
+
+// Starts a command, given as its program and arguments.
+pub fn start_child(words: [Text], options: exec.Start) -> exec.Child {
+  match exec.start(exec.any_program(words[0], words[1..]), options) {
+    :started(child) => child
+    :not_runnable => fail CannotRun { program: words[0], cause: :not_runnable }
+    :failed(reason) => fail CannotRun { program: words[0], cause: :file(reason) }
+  }
+}

@@ -4,9 +4,9 @@ import io
 import tasks
 import ./claims { Held }
 import ./command { CannotRun, CommandLine }
-
-// After a signal, the tester's processes have this long before they're killed.
-pub const time_to_finish = 5s
+import ./ending { complain, left_running, time_to_finish }
+import ./job
+import ./usher
 
 // Scripts use the lower descriptors for files of their own.
 const claim_descriptor = 10
@@ -30,15 +30,15 @@ pub fn run(tester: CommandLine, held: Held) -> u8 {
       ],
     }
 
+    if usher.open_terminal() is some(terminal) { return job.run(terminal, command, options) }
+
     result = exec.run(command, options, stop: exec.StopOptions { grace: time_to_finish }) catch e {
       if e.result.code() < 0 { fail CannotRun { program: tester.program, cause: e.reason } }
       e.result
     }
 
     code = u8(result.code())
-    if result.complete { return code }
-    Log.line("shelf: the tester left a process running, which was killed")
-    max(code, 1)
+    if result.complete { code } else { complain(code, left_running) }
   })
 }
 

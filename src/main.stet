@@ -8,6 +8,7 @@ import unix
 import ./audit
 import ./claims
 import ./command { CommandLine }
+import ./ending
 import ./explorer { Explorer, Plan }
 import ./guest
 import ./recheck { Recheck }
@@ -17,6 +18,7 @@ import ./simulator { Simulator }
 import ./store
 import ./tallies
 import ./tester { Tester }
+import ./usher
 
 // Lets random testers pool the inputs that reach new checkpoints, in a shared folder.
 data Options { shelf: cli.File, action: Action }
@@ -250,10 +252,11 @@ fn run(shelf: Path, action: Action) -> u8 {
 }
 
 fn main() -> u8 {
+  if usher.is_usher() { return usher.run() }
   options = cli.read<Options>("shelf") catch e { return cli.report(e) }
 
   // `claim` has to outlast its tester, and then clean up.
-  grace = if options.action is :lend(_) { guest.time_to_finish + 5s } else { 5s }
+  grace = if options.action is :lend(_) { ending.time_to_finish + 5s } else { 5s }
   (exit_code, received) = sockets.until_signal([:int, :term, :hup], grace, () => {
     run(options.shelf.path(), options.action) catch e {
       if e is io.Error { reason: :closed, .. } { return closed_pipe_code }
