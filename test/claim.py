@@ -126,7 +126,8 @@ def stop(start, work, sent):
     claim.process.send_signal(sent)
     wait_for_release(claim)
     expect(claim.finish(), (-sent, "saved\n" if work == SAVING else "", ""))
-    assert time.monotonic() - began >= (2 if work == SAVING else 5)
+    taken = time.monotonic() - began
+    assert taken >= (2 if work == SAVING else 5), f"{start}, {work}, {sent}: it took {taken} s"
 
 
 def kill(start, kill_with):
