@@ -15,6 +15,9 @@ import ./usher
 // A job that can be stopped has stopped within this time.
 const time_to_pause = 200ms
 
+// `kill %1` resumes a job only so that it can end. The cancel follows within this time.
+const time_to_cancel = 50ms
+
 pub data NoTerminal {}
 
 pub NoTerminal is Shown {
@@ -123,16 +126,17 @@ fn Job.follow_stop(edit self, number: Int) -> Bool {
   true
 }
 
-// Stops this process with the signal that `send` sends, and returns true once it's resumed. If
-// there's no shell to resume it, the system drops the signal, and this returns false.
+// Stops this process with the signal that `send` sends, and returns true once it's resumed to go
+// on. If there's no shell to resume it, the system drops the signal, and this returns false.
 fn pause<T>(send: fn() -> T) -> Bool {
   sockets.receive_signals([:cont], signals => {
     _ = send()
-    signals.next(wait: time_to_pause) is not none or tasks.is_canceled()
+    signals.next(wait: time_to_pause) is not none and tasks.sleep(time_to_cancel) is :woke
   })
 }
 
 fn Job.resume(edit self) {
+  if tasks.is_canceled() { return }  // The tester has to be told to stop first.
   lends = @wants_terminal and @is_foreground(@group)
   @has_lent_terminal = lends or @is_foreground(Exec.pid(@tree))
 
@@ -145,8 +149,12 @@ fn Job.resume(edit self) {
 fn Job.stop(edit self, signals: SignalQueue) {
   @is_stopping = true
   if not @has_had_ctrl_c { _ = Exec.signal(@tree, :term, true) }
-  @resume()
-  if tasks.uncanceled(time_to_finish, () => @attend(signals)) is none {
+  code = tasks.uncanceled(time_to_finish, () => {
+    @resume()
+    @attend(signals)
+  })
+
+  if code is none {
     _ = tasks.uncanceled(forever, () => exec.stop(@tree, :kill, 0s))
   }
 }

@@ -177,6 +177,18 @@ def pause_at_prompt():
         terminal.expect_exit(7)
 
 
+def terminate_while_paused(script):
+    """This is what bash does for `kill %1`."""
+    with Terminal(f"trap 'sleep 1; : > saved; exit' TERM; {script}") as terminal:
+        terminal.type(CLAIM + "\n")
+        terminal.expect("name?")
+        terminal.type("\x1a")
+        terminal.expect_exit(148)
+        terminal.type("kill %1; kill -CONT %1\n")
+        terminal.expect_nothing_left()
+        assert (terminal.folder / "saved").exists()
+
+
 def interrupt(asks, job, is_stubborn):
     """The shell that starts the work ends at once, and a script around `claim` doesn't go on."""
     trap = "" if is_stubborn else "sleep 2; echo >> saved; exit"
@@ -247,6 +259,7 @@ CASES = [
     (finish, "", CLAIM.replace("sh tester", "./absent"), 1, "can't run"),
     *[(pause, script, job) for script in PAUSED for job in [CLAIM, IN_SCRIPT]],
     (pause_at_prompt,),
+    *[(terminate_while_paused, script) for script in [PROMPTING, "sleep 60 & echo 'name?'; wait"]],
     *[
         (interrupt, asks, job, is_stubborn)
         for asks in ["", ASKS]
