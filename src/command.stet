@@ -1,5 +1,6 @@
 // A command that the user supplied, and the way that it's given an input.
 import exec
+import file_details
 import io
 import shlex
 
@@ -37,7 +38,26 @@ pub fn CommandLine.with_copy<T: Owned, E>(
     command = exec.any_program(@program, @arguments.map(word => word.replace("\{}", path)))
 
     // In a tree, all that the command starts ends with it, even if this process is killed.
-    run(command, exec.Start { input: :file(file, :read), group: :tree(0s) })
+    result = run(command, exec.Start { input: :file(file, :read), group: :tree(0s) })
+
+    // Whatever still can't be removed is reported by `with_temp_folder`.
+    io.remove_tree(folder, durable: false) catch e {
+      if e.reason is :denied {
+        make_removable(folder) catch _ {}
+      }
+    }
+
+    result
+  })
+}
+
+// A run may leave folders that even their owner can't change, as some caches do.
+fn make_removable(path: Path) {
+  file_details.chmod(path, 0o700)
+  folder = io.Folder.open_to_edit(path)
+  _ = folder.walk(enter: below => {
+    file_details.set_metadata(folder, below, mode: 0o700)
+    true
   })
 }
 

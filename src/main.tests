@@ -107,7 +107,15 @@ fn working_simulator() {
   io.write_stdout(io.read("{file}.work/trace"))
 }
 
-type Litter = file | hidden_file | folders | link | folder_for_copy | link_for_copy | no_folder
+type Litter =
+  | file
+  | hidden_file
+  | folders
+  | locked_folders
+  | link
+  | folder_for_copy
+  | link_for_copy
+  | no_folder
 
 // Notes what's in its copy's folder and in the copy, and then leaves a mess there.
 fn littering_simulator() {
@@ -125,6 +133,12 @@ fn littering_simulator() {
     :file => folder.save("{name}.cov", input)
     :hidden_file => folder.save(".state", input)
     :folders => folder.make_folders("work/deep/er")
+    :locked_folders => {
+      folder.make_folders("cache/deep/er")
+      file_details.set_metadata(folder, "cache/deep", mode: 0)
+      file_details.set_metadata(folder, "cache", mode: 0o500)
+      file_details.chmod(path, 0o500)
+    }
     :link => file_details.make_symlink_below(folder, "latest", "elsewhere")
     :folder_for_copy => folder.make_folders("{name}/inner")
     :link_for_copy => file_details.make_symlink_below(folder, name, "elsewhere")
@@ -512,7 +526,7 @@ test "readers answer wherever a tester is suspended, and other testers finish on
     _ = run_command("s offer {sim} a--")
     Exec.register("constant", Script { steps: [:stdout("a\n")] })
     ann = start_command("s explore --run constant --timeout 1h --runs 1 --seed 3")
-    was_suspended = suspend_anywhere(ann, 160, () => {
+    was_suspended = suspend_anywhere(ann, 190, () => {
       for reader in ["status", "checkpoints", "history", "check"] {
         expect start_command("s {reader}").wait_for_exit(1s) == 0
       }
@@ -568,7 +582,7 @@ test "Ctrl-C just after an input is saved doesn't leave it there without a recor
   with_shelf(["a--", "a"], () => {
     _ = run_command("s offer {sim} a--")
     ann = start_command("s offer {sim} a")
-    _ = suspend_anywhere(ann, 140, () => {
+    _ = suspend_anywhere(ann, 170, () => {
       if collection().size == 2 and read_file("s/records/000002.json") is none { ann.signal(:int) }
     })
 
@@ -600,7 +614,7 @@ test "wherever a tester is asked to stop, it leaves just the collection, and cou
     _ = run_command("s offer {sim} a--")
     Exec.register("constant", Script { steps: [:stdout("a\n")] })
     ann = start_command("s {command} --timeout 1h")
-    _ = suspend_anywhere(ann, 160, () => ann.signal(signal))
+    _ = suspend_anywhere(ann, 190, () => ann.signal(signal))
     expect files_in_inputs() == files_on_record()
     if ann.stdout().contains("with seed") {
       expect ann.stdout().contains(": {family_tree().size - 1} admitted")
@@ -613,7 +627,7 @@ test "the half-saved input of a killed tester is removed by an offer that admits
   with_shelf(["a--", "a"], () => {
     _ = run_command("s offer {sim} a--")
     ann = start_command("s offer {sim} a")
-    _ = suspend_anywhere(ann, 140, () => {
+    _ = suspend_anywhere(ann, 170, () => {
       if files_in_inputs().any(name => name.starts_with(".")) { ann.signal(:kill) }
     })
 
@@ -629,7 +643,7 @@ test "wherever a tester is killed, the next writer leaves just the collection" {
     _ = run_command("s offer {sim} a--")
     Exec.register("quick", Script {})
     ann = start_command("s offer {sim} a")
-    _ = suspend_anywhere(ann, 140, () => ann.signal(:kill))
+    _ = suspend_anywhere(ann, 170, () => ann.signal(:kill))
     expect run_command("s {writer}").exit_code == 0
     expect files_in_inputs() == files_on_record()
   })
@@ -1407,7 +1421,7 @@ test "wherever a recheck is asked to stop, it leaves just the collection, and re
     _ = run_command("s offer {sim} ab- b c")
     Exec.register("constant", Script { steps: [:stdout("a\n")] })
     recheck = start_command("s recheck --run constant --timeout 1h")
-    _ = suspend_anywhere(recheck, 240, () => recheck.signal(:int))
+    _ = suspend_anywhere(recheck, 290, () => recheck.signal(:int))
     expect (collection(), recheck.stdout().lines().first())
       == if holders()[0] == "1 1 3 a" {
         (["ab-", "b", "c"], none)
@@ -1748,7 +1762,7 @@ test "wherever an explorer is asked to stop, each of its runs is counted once" {
     Exec.register("constant", Script { steps: [:stdout("a\n")] })
     _ = run_command("s offer --run constant empty")
     ann = start_command("s explore --run constant --runs 1 --seed 1 --timeout 1h")
-    _ = suspend_anywhere(ann, 160, () => ann.signal(:term))
+    _ = suspend_anywhere(ann, 190, () => ann.signal(:term))
     runs = first_number(ann.stdout()) else return
     expect ann.stderr() == "" and first_number(counts()[0]) == 1 + runs
   })
