@@ -180,8 +180,8 @@ And these are about the steps of one process, whatever the disk and the simulato
   one that was admitted during that turn. It names none only if it varied the empty input.
 - An input is offered with its own bytes and parent, after two good runs, and with just the
   checkpoints that both listed. It's held back only if a run failed, or those gain nothing.
-- `explore` replaces an example of a failure only with the input that has just failed, and only
-  after it has run the old one and seen that it doesn't fail in that way.
+- `explore` only asks to replace an example that it has just run, and seen not to fail in that way.
+  That no other is replaced, and that the new one is the input that failed, are only tested.
 - An offer takes the lock, saves the input, and saves a record that has the input's true size, hash
   and parent and lists exactly the checkpoints that it gained. It admits nothing if there are none.
   Only after it has then saved the checksums does it remove inputs, and never one that holds
