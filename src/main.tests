@@ -1,9 +1,7 @@
 // These tests run the real main on a simulated machine.
 import exec { Script }
-import file_details
 import io
 import random
-import sim as simulation
 import tasks
 import unix
 import server/scenarios {
@@ -11,23 +9,24 @@ import server/scenarios {
   read_file, read_file_bytes, remove_file, run_command, start_command, write_file,
 }
 import ./variation
+import ./scenes/helpers {
+  Mishap, all_files, collection, files_in_inputs, hold_lock, recheck_as_only_b, remove_folder,
+  scratch_files, spoil, start_claim, suspend_anywhere, with_old_shelf,
+}
+import ./scenes/printed {
+  counts, explored, explored_now, family_tree, files_on_record, first_number, holders,
+}
 import ./scenes/programs { Litter, cat_lines, changed, inputs_run, obedient, other_program, sim }
 
 with scenarios
 
 // Runs a scene that has an empty shelf named s, and a file for each input, named for its contents.
-fn with_shelf(inputs: [Str], scene: fn()) {
+pub fn with_shelf(inputs: [Str], scene: fn()) {
   scenarios.run(main, autostart: false, other_programs: name => other_program(name), () => {
     for input in inputs { write_file(input, input) }
     expect run_command("s init") == CommandResult {}
     scene()
   })
-}
-
-// Returns the contents of the collection's files.
-fn collection() -> List<Text> {
-  ids = List.filled_by(200, index => index + 1)
-  ids.filter_map(id => read_file("s/inputs/{id.zero_pad(6)}"))
 }
 
 test "inputs are admitted for new checkpoints or fewer bytes, and replace bulky ones" {
@@ -169,22 +168,6 @@ test "check fails on tallies that can't be read, and not on missing ones" {
     remove_file("s/tallies")
     expect run_command(command).exit_code == 0
   })
-}
-
-// Starts a tester that holds its claim for an hour.
-fn start_claim(name: Str, options: Str = "") -> HostProcess {
-  Exec.register("slow", Script { steps: [:sleep(1h)] })
-  start_command("s claim --name {name} --tester slow {options}")
-}
-
-fn explored(after_waiting: Duration = 1m) -> List<Text> {
-  _ = tasks.sleep(after_waiting)
-  explored_now()
-}
-
-fn explored_now() -> List<Text> {
-  rows = run_command("s status").stdout.lines()
-  rows[min(4, rows.size)..].map(row => row.words().list().join(" ")).sorted()
 }
 
 test "claims go to the rarest free checkpoint, and end with their testers" {
@@ -344,25 +327,6 @@ test "an explorer gives up its claim after each turn, and the next goes to anoth
   })
 }
 
-// Tries suspending a process before each of its file operations, until `meanwhile` has run. Returns
-// false if it ended first. Here the pause counts toward the operation's time limit of 30s.
-fn suspend_anywhere(process: HostProcess, max_operations: Int, meanwhile: concurrent fn()) -> Bool {
-  operation = each(1..=max_operations)
-  (_, was_suspended) = simulation.pause_at_file_operation(
-    operation,
-    1h,
-    () => process.wait_for_exit(2h),
-    _ => {
-      meanwhile()
-      true
-    },
-  )
-
-  if operation == 1 { expect was_suspended is not none }
-  if operation == max_operations { expect was_suspended is none }  // So none was left out.
-  was_suspended is not none
-}
-
 test "readers answer wherever a tester is suspended, and other testers finish once it resumes" {
   run_as_written()  // Shorter tests try these commands on damaged files.
   with_shelf(["a--", "b"], () => {
@@ -431,19 +395,6 @@ test "Ctrl-C just after an input is saved doesn't leave it there without a recor
 
     expect collection() == ["a"]
   })
-}
-
-// Returns the names of the files that the history says make up the collection.
-fn files_on_record() -> List<Text> {
-  rows = run_command("s history").stdout.lines()
-  rows[1..].filter_map(row => {
-    columns = row.words().list()
-    if columns[4] == "replaced" { none } else { columns[0].pad_start(6, '0') }
-  })
-}
-
-fn files_in_inputs() -> List<Text> {
-  main_host().run_function(() => io.list_names("s/inputs") catch e { panic("{e}") })
 }
 
 test "wherever a tester is asked to stop, it leaves just the collection, and counts it right" {
@@ -550,12 +501,6 @@ test "exploring finds new checkpoints, shrinks a bulky input and records the par
   })
 }
 
-// Returns the columns input, parent and bytes of the history.
-fn family_tree() -> List<Text> {
-  rows = run_command("s history").stdout.lines()
-  rows[1..].map(row => row.words().list()[..3].join(" "))
-}
-
 test "each parent on record is the input that was really varied" {
   seed = each(1..=3)
   bulky = "----------a----------"
@@ -610,10 +555,6 @@ test "one example of each kind of failure is kept, outside the collection" {
   })
 }
 
-fn remove_folder(name: Str) {
-  main_host().run_function(() => io.remove_tree("s/{name}") catch e { panic("{e}") })
-}
-
 test "clearing away failures/ doesn't stop an explorer, or lose the next example" {
   with_shelf([], () => {
     Exec.register("broken", Script { code: 4, steps: [:sleep(5s)] })
@@ -652,24 +593,6 @@ test "every command answers the same on a shelf that has lost its empty folders"
 
     expect run_command("s {command}") == run_command("whole {command}")
   })
-}
-
-type Mishap = overwritten | emptied | removed | now_a_file | now_a_folder | now_a_link
-
-fn spoil(name: Str, mishap: Mishap) {
-  folder = io.Folder.open_to_edit("s")
-  if mishap is :overwritten | :emptied {
-    // This is done in place, so a tester keeps its lock on the file.
-    file = folder.open_to_write(name) catch io.Error { reason: :is_folder, .. } { return }
-    file.resize(0)
-    if mishap is :overwritten { file.add("junk\n") }
-    return
-  }
-
-  folder.remove_tree(name)
-  if mishap is :now_a_file { folder.save(name, "junk\n") }
-  if mishap is :now_a_folder { folder.make_folders(name) }
-  if mishap is :now_a_link { file_details.make_symlink_below(folder, name, "elsewhere") }
 }
 
 test "whatever befalls any part of a shelf, check says ok only if every command works" {
@@ -724,12 +647,6 @@ test "a time limit or a signal stops the exploring, and its runs are still count
 
 const waiting = "shelf: waiting for the shelf's lock, which a suspended tester may have\n"
 const gave_up = "shelf: gave up waiting for the shelf's lock\n"
-
-fn hold_lock() -> HostProcess {
-  holder = start_command("", program: "holder")
-  _ = tasks.sleep(100ms)
-  holder
-}
 
 test "an explorer gives up once its time is up and it has waited 10 s for the lock" {
   (limit, end) = each((2s, 10s), (10s, 10s), (15s, 15s), (5m, 5m))
@@ -811,8 +728,6 @@ test "whenever the lock is taken for good, an explorer ends in time and leaves t
   })
 }
 
-fn first_number(line: Str?) -> Int? { (try (try line).words().first()).to_int() }
-
 test "a reader that goes away ends the tool quietly" {
   with_shelf([], () => {
     process = start_command("s history")
@@ -889,30 +804,6 @@ test "whatever fails while two testers replace an input, nothing is uncovered" {
     power_loss()
     expect collection().sorted() == ["ac", "bc"]
   })
-}
-
-// Runs a scene whose shelf has inputs 1 to 4, which were admitted before the design changed.
-fn with_old_shelf(scene: fn()) {
-  with_shelf([], () => {
-    write_file("a", "reset\nfull\nwrap\n")
-    write_file("b", "full\n")
-    write_file("c", "reset\nidle\n")
-    write_file("d", "flush\n")
-    write_file("e", "reset\nwrap\nnap\nnap\n")
-    write_file("f", "reset\nwrap\nnap\nnap\nnap\n")
-    expect run_command("s offer {cat_lines} --name t a b c d").stdout
-      == "a: admitted as 1\nb: admitted as 2\nc: admitted as 3\nd: admitted as 4\n"
-    scene()
-  })
-}
-
-// Returns the name and contents of everything in the shelf's folder.
-fn all_files() -> List<(Text, List<u8>?)> {
-  parts = main_host().run_function(() => {
-    io.Folder.open_to_read("s").walk(enter: _ => true) catch e { panic("{e}") }
-  })
-
-  parts.map(part => (copy part.name, read_file_bytes("s/{part.name}")))
 }
 
 test "a recheck moves, finds and restores checkpoints, and marks the rest as stale" {
@@ -1050,15 +941,6 @@ test "a recheck starts the counts again, with one run for each input that reache
   })
 }
 
-// Returns the columns runs, claims and checkpoint.
-fn counts() -> List<Text> {
-  rows = run_command("s checkpoints").stdout.lines()
-  rows[1..].map(row => {
-    columns = row.words().list()
-    "{columns[0]} {columns[1]} {columns[5]}"
-  })
-}
-
 test "a stale checkpoint is claimed as usual, and a claim outlasts a recheck" {
   with_old_shelf(() => {
     _ = start_claim("ann")
@@ -1135,12 +1017,6 @@ test "check goes back to an older input that a recheck has given a checkpoint me
   })
 }
 
-// Has a recheck find that every input reaches just b.
-fn recheck_as_only_b() {
-  Exec.register("only_b", Script { steps: [:stdout("b\n")] })
-  expect run_command("s recheck --run only_b").stdout.starts_with("a: stale\n")
-}
-
 test "a running offer follows a recheck, and doesn't count its runs from before it" {
   with_shelf(["ab", "large", "larger"], () => {
     _ = run_command("s offer {sim} ab")
@@ -1201,12 +1077,6 @@ test "a tester doesn't wait for a recheck's runs, and what it admits is rechecke
 
     expect read_file("s/failures/input-1") == if mode == "" { "a--" } else { none }
   })
-}
-
-// Returns the columns first, holder, bytes and checkpoint, in the order of the names.
-fn holders() -> List<Text> {
-  rows = run_command("s checkpoints").stdout.lines()
-  rows[1..].map(row => row.words().list()[2..].join(" ")).sorted_by(row => row.last_bytes(1))
 }
 
 test "wherever a recheck is when a tester offers an input, that input gets all that it should" {
@@ -1438,10 +1308,6 @@ test "whatever a run leaves behind, every run of every command finds its copy al
     expect seen.size >= runs and seen.all(was_alone => was_alone == "true")
     expect scratch_files().is_empty()
   })
-}
-
-fn scratch_files() -> List<Text> {
-  main_host().run_function(() => io.list_names(io.temp_folder()) catch e { panic("{e}") })
 }
 
 test "an old example that now passes doesn't hide a new failure" {
