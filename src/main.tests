@@ -14,7 +14,7 @@ import ./scenes/helpers {
   scratch_files, spoil, start_claim, suspend_anywhere, with_old_shelf,
 }
 import ./scenes/printed {
-  counts, explored, explored_now, family_tree, files_on_record, first_number, holders,
+  columns, counts, explored, explored_now, family_tree, files_on_record, first_number, holders,
 }
 import ./scenes/programs { Litter, cat_lines, changed, inputs_run, obedient, other_program, sim }
 
@@ -117,11 +117,11 @@ test "each turn's runs are counted once, a failed run isn't, and the counts can 
     _ = run_command("s offer {sim} a a!")
     Exec.register("constant", Script { steps: [:stdout("a\n")] })
     _ = run_command("s explore --run constant --runs 7 --turn 2 --seed 1")
-    expect run_command("s checkpoints").stdout.lines()[1].words().list()[..2] == ["8", "4"]
+    expect counts() == ["8 4 a"]
 
     remove_file("s/tallies")
     _ = run_command("s offer {sim} a")
-    expect run_command("s checkpoints").stdout.lines()[1].words().list()[..2] == ["1", "0"]
+    expect counts() == ["1 0 a"]
   })
 }
 
@@ -496,8 +496,7 @@ test "exploring finds new checkpoints, shrinks a bulky input and records the par
     expect not collection().has(bulky) and collection().size > 1
     expect run_command("s check --run 'sim \{}'").exit_code == 0
 
-    rows = run_command("s history").stdout.lines()
-    expect rows[2..].all(row => row.words().get(1)?.to_int() is not none)
+    expect columns("history", ["parent"])[1..].all(parent => parent.to_int() is not none)
   })
 }
 
@@ -640,7 +639,7 @@ test "a time limit or a signal stops the exploring, and its runs are still count
     expect process.wait_for_exit(1h) == if is_signaled { 130 } else { 0 }
 
     runs = first_number(process.stdout().lines().first_where(line => line.contains("with seed")))
-    counted = first_number(run_command("s checkpoints").stdout.lines().get(1))
+    counted = first_number(counts().first())
     expect runs is some(count) and count >= 4 and counted == count + 1
   })
 }
@@ -724,7 +723,7 @@ test "whenever the lock is taken for good, an explorer ends in time and leaves t
     expect family_tree().size == 1 + ann.stdout().count("admitted as")
     expect files_in_inputs() == files_on_record()
     expect run_command("s check").stdout.starts_with("ok: 2 checkpoints")
-    expect run_command("s checkpoints").stdout.lines()[1..].all(row => row.words().get(2) == "1")
+    expect columns("checkpoints", ["first"]) == ["1", "1"]
   })
 }
 

@@ -2,34 +2,39 @@
 import tasks
 import server/scenarios { run_command }
 
+// Runs `history` or `checkpoints`, and returns each row's cells by the headings of their columns.
+fn rows_of(report: Str) -> List<Map<Text, Text>> {
+  lines = run_command("s {report}").stdout.lines()
+  headings = lines[0].words().list()
+  lines[1..].map(line => {
+    cells = line.words().list()
+    expect cells.size == headings.size
+
+    var row = Map<Text, Text>()
+    for index, heading in headings { row[heading] = cells[index] }
+    row
+  })
+}
+
+// Returns these columns of each row of a report, with a space between them.
+pub fn columns(report: Str, headings: [Str]) -> List<Text> {
+  rows_of(report).map(row => headings.map(heading => copy row[heading]).join(" "))
+}
+
 // Returns the names of the files that the history says make up the collection.
 pub fn files_on_record() -> List<Text> {
-  rows = run_command("s history").stdout.lines()
-  rows[1..].filter_map(row => {
-    columns = row.words().list()
-    if columns[4] == "replaced" { none } else { columns[0].pad_start(6, '0') }
-  })
+  kept = rows_of("history").filter(row => row["holds"] != "replaced")
+  kept.map(row => row["input"].pad_start(6, '0'))
 }
 
-// Returns the columns input, parent and bytes of the history.
-pub fn family_tree() -> List<Text> {
-  rows = run_command("s history").stdout.lines()
-  rows[1..].map(row => row.words().list()[..3].join(" "))
-}
+pub fn family_tree() -> List<Text> { columns("history", ["input", "parent", "bytes"]) }
 
-// Returns the columns runs, claims and checkpoint.
-pub fn counts() -> List<Text> {
-  rows = run_command("s checkpoints").stdout.lines()
-  rows[1..].map(row => {
-    columns = row.words().list()
-    "{columns[0]} {columns[1]} {columns[5]}"
-  })
-}
+pub fn counts() -> List<Text> { columns("checkpoints", ["runs", "claims", "checkpoint"]) }
 
-// Returns the columns first, holder, bytes and checkpoint, in the order of the names.
+// The rows are in the order of the checkpoints' names, which have one letter each.
 pub fn holders() -> List<Text> {
-  rows = run_command("s checkpoints").stdout.lines()
-  rows[1..].map(row => row.words().list()[2..].join(" ")).sorted_by(row => row.last_bytes(1))
+  rows = columns("checkpoints", ["first", "holder", "bytes", "checkpoint"])
+  rows.sorted_by(row => row.last_bytes(1))
 }
 
 pub fn explored(after_waiting: Duration = 1m) -> List<Text> {
@@ -37,9 +42,11 @@ pub fn explored(after_waiting: Duration = 1m) -> List<Text> {
   explored_now()
 }
 
+// Returns the tester, input and checkpoint of each claim that `status` shows.
 pub fn explored_now() -> List<Text> {
-  rows = run_command("s status").stdout.lines()
-  rows[min(4, rows.size)..].map(row => row.words().list().join(" ")).sorted()
+  lines = run_command("s status").stdout.lines()
+  headings = lines.find_where(line => line.starts_with("tester")) else return []
+  lines[headings + 1..].map(row => row.words().list().join(" ")).sorted()
 }
 
 pub fn first_number(line: Str?) -> Int? { (try (try line).words().first()).to_int() }
