@@ -1,12 +1,16 @@
-// These tests run the real main on a simulated machine.
+// Runs the real main on a simulated machine. The tests of the command line itself are here, and
+// scenes/ has a file for each other topic.
+//
+// `stet test` also runs a scene again with damaged files. The long ones opt out with
+// `run_as_written()`, since shorter ones try the same commands in that way.
 import exec { Script }
 import io
 import random
 import tasks
 import unix
 import server/scenarios {
-  CommandResult, HostProcess, check_all_or_nothing, check_concurrent, main_host, power_loss,
-  read_file, read_file_bytes, remove_file, run_command, start_command, write_file,
+  CommandResult, HostProcess, check_all_or_nothing, check_concurrent, main_host, read_file,
+  read_file_bytes, remove_file, run_command, start_command, write_file,
 }
 import ./variation
 import ./scenes/helpers {
@@ -16,7 +20,7 @@ import ./scenes/helpers {
 import ./scenes/printed {
   columns, counts, explored, explored_now, family_tree, files_on_record, first_number, holders,
 }
-import ./scenes/programs { Litter, cat_lines, changed, inputs_run, obedient, other_program, sim }
+import ./scenes/programs { cat_lines, changed, inputs_run, obedient, other_program, sim }
 
 with scenarios
 
@@ -26,59 +30,6 @@ pub fn with_shelf(inputs: [Str], scene: fn()) {
     for input in inputs { write_file(input, input) }
     expect run_command("s init") == CommandResult {}
     scene()
-  })
-}
-
-test "inputs are admitted for new checkpoints or fewer bytes, and replace bulky ones" {
-  with_shelf(["ab--", "ba--", "a", "b-", "---"], () => {
-    expect run_command("s offer {sim} ab-- ba-- a").stdout
-      == "ab--: admitted as 1\nba--: nothing gained\na: admitted as 2\n"
-    expect collection() == ["ab--", "a"]
-    expect run_command("s offer {sim} --parent 1 b- ./---")
-      == CommandResult { stdout: "b-: admitted as 3\n./---: nothing gained\n" }
-    expect collection() == ["a", "b-"]
-  })
-}
-
-test "an input that fails the simulator isn't admitted, and the rest are still tried" {
-  with_shelf(["a!", "b"], () => {
-    expect run_command("s offer {sim} a! b") == CommandResult {
-      exit_code: 1,
-      stdout: "a!: the command failed (exit-3)\nb: admitted as 1\n",
-      stderr: "bang\n",
-    }
-  })
-}
-
-test "a checkpoint that's reached by luck doesn't push out the input that holds it" {
-  with_shelf(["ab", "x"], () => {
-    _ = run_command("s offer {sim} ab")
-    Exec.register("flaky", Script {})
-    Exec.register_once("flaky", Script { steps: [:stdout("a\nb\n")] })
-    expect run_command("s offer --run flaky x").stdout.contains("a second run didn't reach")
-
-    Exec.register("flaky", Script { steps: [:stdout("x\nb\n")] })
-    Exec.register_once("flaky", Script { steps: [:stdout("x\na\n")] })
-    expect run_command("s offer --run flaky x").stdout == "x: admitted as 2\n"
-    expect read_file("s/records/000002.json") is some(record) and record.contains(`"gained":["x"]`)
-  })
-}
-
-test "an input whose second run fails isn't admitted" {
-  with_shelf(["x"], () => {
-    Exec.register("flaky", Script { code: 3, steps: [:stdout("a\n")] })
-    Exec.register_once("flaky", Script { steps: [:stdout("a\n")] })
-    expect run_command("s offer --run flaky x")
-      == CommandResult { exit_code: 1, stdout: "x: the command failed (exit-3)\n" }
-    expect collection().is_empty()
-  })
-}
-
-test "an offer stops at a file that it can't read, and keeps what it has admitted" {
-  with_shelf(["a", "b"], () => {
-    result = run_command("s offer {sim} a missing b")
-    expect result.exit_code == 1 and result.stdout == "a: admitted as 1\n"
-    expect collection() == ["a"]
   })
 }
 
@@ -230,7 +181,7 @@ fn unescaped(shown: Str) -> Text {
 }
 
 test "whatever characters a name has, it's safe to show and can be read back" {
-  run_as_written()  // Shorter tests try these commands on damaged files.
+  run_as_written()
   (from, to) = each((1, 0x3000), (0xfe00, 0x10100), (0x10fe00, 0x110000))
   var names = List<Text>()
   for code in from..to {
@@ -328,7 +279,7 @@ test "an explorer gives up its claim after each turn, and the next goes to anoth
 }
 
 test "readers answer wherever a tester is suspended, and other testers finish once it resumes" {
-  run_as_written()  // Shorter tests try these commands on damaged files.
+  run_as_written()
   with_shelf(["a--", "b"], () => {
     _ = run_command("s offer {sim} a--")
     Exec.register("constant", Script { steps: [:stdout("a\n")] })
@@ -384,65 +335,6 @@ test "wherever a tester is killed, it leaves nothing in the way of the next clai
   })
 }
 
-test "Ctrl-C just after an input is saved doesn't leave it there without a record" {
-  run_as_written()  // Shorter tests try these commands on damaged files.
-  with_shelf(["a--", "a"], () => {
-    _ = run_command("s offer {sim} a--")
-    ann = start_command("s offer {sim} a")
-    _ = suspend_anywhere(ann, 170, () => {
-      if collection().size == 2 and read_file("s/records/000002.json") is none { ann.signal(:int) }
-    })
-
-    expect collection() == ["a"]
-  })
-}
-
-test "wherever a tester is asked to stop, it leaves just the collection, and counts it right" {
-  run_as_written()  // Shorter tests try these commands on damaged files.
-  (command, signal) = each(
-    ("offer --run constant a", unix.SignalKind.term),
-    ("explore --run constant --runs 1 --seed 3", unix.SignalKind.int),
-  )
-
-  with_shelf(["a--", "a"], () => {
-    _ = run_command("s offer {sim} a--")
-    Exec.register("constant", Script { steps: [:stdout("a\n")] })
-    ann = start_command("s {command} --timeout 1h")
-    _ = suspend_anywhere(ann, 190, () => ann.signal(signal))
-    expect files_in_inputs() == files_on_record()
-    if ann.stdout().contains("with seed") {
-      expect ann.stdout().contains(": {family_tree().size - 1} admitted")
-    }
-  })
-}
-
-test "the half-saved input of a killed tester is removed by an offer that admits nothing" {
-  run_as_written()  // Shorter tests try these commands on damaged files.
-  with_shelf(["a--", "a"], () => {
-    _ = run_command("s offer {sim} a--")
-    ann = start_command("s offer {sim} a")
-    _ = suspend_anywhere(ann, 170, () => {
-      if files_in_inputs().any(name => name.starts_with(".")) { ann.signal(:kill) }
-    })
-
-    expect run_command("s offer {sim} a--").stdout == "a--: nothing gained\n"
-    expect files_in_inputs().size == 1
-  })
-}
-
-test "wherever a tester is killed, the next writer leaves just the collection" {
-  run_as_written()  // Shorter tests try these commands on damaged files.
-  writer = each("offer --run quick a", "explore --run quick --runs 1", "claim --tester quick")
-  with_shelf(["a--", "a"], () => {
-    _ = run_command("s offer {sim} a--")
-    Exec.register("quick", Script {})
-    ann = start_command("s offer {sim} a")
-    _ = suspend_anywhere(ann, 170, () => ann.signal(:kill))
-    expect run_command("s {writer}").exit_code == 0
-    expect files_in_inputs() == files_on_record()
-  })
-}
-
 test "a suspended tester keeps its claim" {
   with_shelf(["a", "b"], () => {
     _ = run_command("s offer {sim} a b b b")
@@ -457,30 +349,6 @@ test "a suspended tester keeps its claim" {
 
     ann.signal(:kill)
     expect explored().is_empty()
-  })
-}
-
-test "however long a tester is suspended during a run, a good input is admitted" {
-  pause = each(1s, 8500ms, 9s, 9500ms, 10s, 11s, 12s, 1h)
-  with_shelf(["a"], () => {
-    Exec.register("steady", Script { steps: [:sleep(3s), :stdout("a\n")] })
-    ann = start_command("s offer --run steady --timeout 10s a")
-    _ = tasks.sleep(1s)
-    ann.signal(:stop)
-    _ = tasks.sleep(pause)
-    ann.signal(:cont)
-    expect ann.wait_for_exit(1m) == 0 and collection() == ["a"]
-  })
-}
-
-test "a long pause that comes with no signal isn't blamed on the input either" {
-  with_shelf(["a"], () => {
-    Exec.register("steady", Script { steps: [:stdout("a\n")] })
-    Exec.register_once("steady", Script { steps: [:sleep(2h)] })
-    ann = start_command("s offer --run steady a")
-    _ = tasks.sleep(1s)
-    main_host().pause(1h)
-    expect ann.wait_for_exit(3h) == 0 and collection() == ["a"]
   })
 }
 
@@ -566,7 +434,7 @@ test "clearing away failures/ doesn't stop an explorer, or lose the next example
 }
 
 test "every command answers the same on a shelf that has lost its empty folders" {
-  run_as_written()  // Shorter tests try these commands on damaged files.
+  run_as_written()
   is_seeded = each(false, true)
   command = each(
     "status",
@@ -595,7 +463,7 @@ test "every command answers the same on a shelf that has lost its empty folders"
 }
 
 test "whatever befalls any part of a shelf, check says ok only if every command works" {
-  run_as_written()  // Shorter tests try these commands on damaged files.
+  run_as_written()
   with_shelf(["a--", "a", "b", "c"], () => {
     Exec.register("quick", Script {})
     Exec.register("broken", Script { code: 4 })
@@ -703,7 +571,7 @@ test "a signal ends an explorer's wait to count its runs, without a notice" {
 }
 
 test "whenever the lock is taken for good, an explorer ends in time and leaves the shelf whole" {
-  run_as_written()  // Shorter tests try these commands on damaged files.
+  run_as_written()
   with_shelf(["ab--"], () => {
     _ = run_command("s offer {sim} ab--")
     Exec.register("steady", Script { steps: [:sleep(2s), :stdout("a\n")] })
@@ -753,55 +621,6 @@ test "each mistake has its message and exit code" {
     Exec.only_scripts = true
     result = run_command(mistake.arguments)
     expect result.exit_code == mistake.exit_code and result.stderr.contains(mistake.message)
-  })
-}
-
-test "two replacements at once act as if one came after the other" {
-  (first, second) = each(("ac", "bc"), ("ab", "ba"), ("ab-", "ab"))
-  with_shelf(["ab--", first, second], () => {
-    _ = run_command("s offer {sim} ab--")
-    check_concurrent("s offer {sim} {first}", "s offer {sim} {second}")
-  })
-}
-
-test "a reader sees the shelf from before a replacement or after it" {
-  reader = each("s history", "s check")
-  with_shelf(["ab--", "abc"], () => {
-    _ = run_command("s offer {sim} ab--")
-    (first, second) = each((reader, "s offer {sim} abc"), ("s offer {sim} abc", reader))
-    check_concurrent(first, second)
-  })
-}
-
-test "whatever fails, a replacement happens completely or not at all" {
-  with_shelf(["ab--", "abc"], () => {
-    _ = run_command("s offer {sim} ab--")
-
-    // Offering an input again is another run, which the tallies rightly count.
-    check_all_or_nothing("s offer {sim} abc", reads: ["s history", "s check"], ignored_files: [
-      "s/tallies",
-    ])
-  })
-}
-
-fn covers(letters: Str) -> Bool {
-  inputs = collection()
-  letters.bytes.all(letter => inputs.any(input => input.bytes.has(letter)))
-}
-
-test "whatever fails while two testers replace an input, nothing is uncovered" {
-  with_shelf(["ab--", "ac", "bc"], () => {
-    _ = run_command("s offer {sim} ab--")
-    simulate(() => {
-      _ = tasks.all(() => run_command("s offer {sim} ac"), () => run_command("s offer {sim} bc"))
-    })
-
-    expect covers("ab")
-
-    // Offering them again finishes the work, and clears away what was left.
-    expect run_command("s offer {sim} ac bc").exit_code == 0
-    power_loss()
-    expect collection().sorted() == ["ac", "bc"]
   })
 }
 
@@ -967,7 +786,7 @@ test "whatever fails, a recheck and its new counts happen completely or not at a
 }
 
 test "wherever a recheck is killed, no failed input is lost, and the next tester adds to its counts" {
-  run_as_written()  // Shorter tests try these commands on damaged files.
+  run_as_written()
   with_shelf(["ab-", "b"], () => {
     _ = run_command("s offer {sim} ab- b")
     Exec.register("newer", Script { code: 3 })
@@ -1079,7 +898,7 @@ test "a tester doesn't wait for a recheck's runs, and what it admits is rechecke
 }
 
 test "wherever a recheck is when a tester offers an input, that input gets all that it should" {
-  run_as_written()  // Shorter tests try these commands on damaged files.
+  run_as_written()
   with_shelf(["ab--", "bc"], () => {
     _ = run_command("s offer {sim} ab--")
 
@@ -1103,7 +922,7 @@ test "wherever a recheck is when a tester offers an input, that input gets all t
 }
 
 test "two rechecks at once act as if one came after the other" {
-  run_as_written()  // Shorter tests try these commands on damaged files.
+  run_as_written()
   (first, second) = each(("sim \{}", "constant"), ("constant", "sim \{}"), ("constant", "constant"))
   with_shelf(["ab-", "b", "c"], () => {
     _ = run_command("s offer {sim} ab- b c")
@@ -1113,7 +932,7 @@ test "two rechecks at once act as if one came after the other" {
 }
 
 test "a reader sees the shelf from before a recheck or after it" {
-  run_as_written()  // Shorter tests try these commands on damaged files.
+  run_as_written()
   reader = each("s history", "s status", "s check", "s recheck --run constant --dry-run")
   writer = "s recheck --run constant"
   with_shelf(["ab-", "b", "c"], () => {
@@ -1125,7 +944,7 @@ test "a reader sees the shelf from before a recheck or after it" {
 }
 
 test "wherever a recheck is asked to stop, it leaves just the collection, and reports any changes" {
-  run_as_written()  // Shorter tests try these commands on damaged files.
+  run_as_written()
   with_shelf(["ab-", "b", "c"], () => {
     _ = run_command("s offer {sim} ab- b c")
     Exec.register("constant", Script { steps: [:stdout("a\n")] })
@@ -1269,46 +1088,6 @@ test "no other command takes --skip-stale" {
   })
 }
 
-test "an input isn't replaced because of files that an earlier run left behind" {
-  with_shelf([], () => {
-    write_file("a", "deep\nreset\n")
-    write_file("b", "reset\n")
-    write_file("c", "idle\n")
-    expect run_command("s offer --run 'cov \{}' a b")
-      == CommandResult { stdout: "a: admitted as 1\nb: admitted as 2\n" }
-    expect run_command("s checkpoints").stdout.lines() == [
-      "runs  claims  first  holder  bytes  checkpoint",
-      "   1       0      1       1     11  deep",
-      "   2       0      1       2      6  reset",
-    ]
-
-    expect run_command("s recheck --run 'cov \{}'")
-      == CommandResult { stdout: "2 checkpoints covered by 2 inputs (17 bytes)\n" }
-    expect run_command("s offer --run 'work \{}' c")
-      == CommandResult { stdout: "c: admitted as 3\n" }
-  })
-}
-
-test "whatever a run leaves behind, every run of every command finds its copy alone" {
-  run_as_written()  // Shorter tests try these commands on damaged files.
-  litter = each(Litter.all)
-  (command, runs) = each(
-    ("offer b! ccc dddd", 5),
-    ("explore --runs 3 --seed 1", 3),
-    ("check", 2),
-    ("recheck", 3),
-    ("recheck --dry-run", 3),
-  )
-
-  with_shelf(["a!", "b", "b!", "ccc", "dddd"], () => {
-    _ = run_command("s offer {cat_lines} a! b")
-    _ = run_command("s {command} --run 'litter \{} {litter.name}'")
-    seen = (read_file("seen") else "").lines().map(line => "{line}")
-    expect seen.size >= runs and seen.all(was_alone => was_alone == "true")
-    expect scratch_files().is_empty()
-  })
-}
-
 test "an old example that now passes doesn't hide a new failure" {
   with_shelf([], () => {
     write_file("s/failures/exit-3", "flush\n")
@@ -1366,7 +1145,7 @@ test "of explorers that meet an old example together, only the first replaces it
 }
 
 test "wherever an explorer is stopped, the example is the old one or the new one, whole" {
-  run_as_written()  // Shorter tests try these commands on damaged files.
+  run_as_written()
   signal = each(unix.SignalKind.kill, unix.SignalKind.term)
   with_shelf([], () => {
     write_file("s/failures/exit-3", "pass")
@@ -1413,7 +1192,7 @@ test "an explorer that's stopped while the lock is held says plainly that its ru
 }
 
 test "whatever an explorer is doing at a signal, it ends in 5 s, and counts its runs or says so" {
-  run_as_written()  // Shorter tests try these commands on damaged files.
+  run_as_written()
   signal = each(unix.SignalKind.int, unix.SignalKind.term, unix.SignalKind.hup)
   is_released = each(false, true)
 
@@ -1441,7 +1220,7 @@ test "whatever an explorer is doing at a signal, it ends in 5 s, and counts its 
 }
 
 test "wherever an explorer is asked to stop, each of its runs is counted once" {
-  run_as_written()  // Shorter tests try these commands on damaged files.
+  run_as_written()
   with_shelf([], () => {
     write_file("empty", "")
     Exec.register("constant", Script { steps: [:stdout("a\n")] })
@@ -1454,7 +1233,7 @@ test "wherever an explorer is asked to stop, each of its runs is counted once" {
 }
 
 test "at a signal, a tester has 5 s to finish, and its claim lasts just as long as it does" {
-  run_as_written()  // Shorter tests try these commands on damaged files.
+  run_as_written()
   signal = each(unix.SignalKind.int, unix.SignalKind.term, unix.SignalKind.hup)
   needed = each(600ms, 2s, 4800ms, 5200ms, 1h)
   with_shelf(["a"], () => {
