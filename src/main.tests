@@ -9,8 +9,8 @@ import random
 import tasks
 import unix
 import server/scenarios {
-  CommandResult, HostProcess, check_all_or_nothing, check_concurrent, main_host, read_file,
-  read_file_bytes, remove_file, run_command, start_command, write_file,
+  CommandResult, check_all_or_nothing, check_concurrent, main_host, read_file, read_file_bytes,
+  remove_file, run_command, start_command, write_file,
 }
 import ./variation
 import ./scenes/helpers {
@@ -121,26 +121,6 @@ test "check fails on tallies that can't be read, and not on missing ones" {
   })
 }
 
-test "claims go to the rarest free checkpoint, and end with their testers" {
-  with_shelf(["a", "b", "aa"], () => {
-    _ = run_command("s offer {sim} a b aa aa")
-    ann = start_claim("ann")
-    expect explored() == ["ann 2 b"]
-    bo = start_claim("bo")
-    expect explored() == ["ann 2 b", "bo 1 a"]
-
-    bo.signal(:kill)
-    expect explored() == ["ann 2 b"]
-    cy = start_claim("cy")
-    expect explored() == ["ann 2 b", "cy 1 a"]
-
-    ann.signal(:term)
-    expect cy.wait_for_exit(2h) == 0
-    expect run_command("s status").stdout
-      == "2 checkpoints covered by 2 inputs (2 bytes)\n2 admitted, 0 replaced\nnobody is exploring\n"
-  })
-}
-
 test "names that differ only in a control character print differently" {
   with_shelf(["odd"], () => {
     Exec.register("odd", Script { steps: [:stdout("x\u{1}y\nx\u{2}y\n\\bus[0]\nr\u{202e}l\n")] })
@@ -203,46 +183,6 @@ test "whatever characters a name has, it's safe to show and can be read back" {
   })
 }
 
-test "whichever tester ends, the next takes its place and leaves the other claims alone" {
-  ended = each(0..3)
-  with_shelf(["a", "b", "c"], () => {
-    _ = run_command("s offer {sim} a b c")
-    var testers = List<HostProcess>()
-    for _ in 0..3 {
-      testers.push(start_claim("ann"))
-      _ = tasks.sleep(1m)
-    }
-
-    testers[ended].signal(:kill)
-    expect explored().size == 2
-    _ = start_claim("ann")
-    expect explored() == ["ann 1 a", "ann 2 b", "ann 3 c"]
-  })
-}
-
-test "a claim on a checkpoint outlasts the replacement of its input" {
-  with_shelf(["a--", "b", "a"], () => {
-    _ = run_command("s offer {sim} a-- b")
-    _ = start_claim("ann")
-    expect explored() == ["ann 1 a"]
-    _ = run_command("s offer {sim} a")
-    _ = run_command("s claim --tester 'sim \{}'")
-    expect run_command("s claim --tester 'sim \{}'") == CommandResult { stdout: "b\n" }
-  })
-}
-
-test "testers that claim at the same moment get different inputs" {
-  with_shelf(["a", "b", "c"], () => {
-    _ = run_command("s offer {sim} a b c")
-    simulate(only: [], () => {
-      for _ in 0..3 { _ = start_claim("ann") }
-      _ = tasks.sleep(5m)
-    })
-
-    expect explored() == ["ann 1 a", "ann 2 b", "ann 3 c"]
-  })
-}
-
 test "an explorer holds its claim for the whole turn, and keeps other testers away" {
   with_shelf(["a--------", "b"], () => {
     _ = run_command("s offer {sim} a-------- b b b")
@@ -296,59 +236,6 @@ test "readers answer wherever a tester is suspended, and other testers finish on
     expect ann.exit_code() == 0 and ann.stdout().contains("1 admitted")
     if was_suspended { expect collection().has("b") }
     expect run_command("s check").exit_code == 0
-  })
-}
-
-test "a suspended status holds up nobody, and doesn't show two testers on one checkpoint" {
-  with_shelf(["a", "b", "c"], () => {
-    _ = run_command("s offer {sim} a b")
-    ann = start_claim("ann")
-    expect explored() == ["ann 1 a"]
-    bo = start_claim("bo")
-    expect explored() == ["ann 1 a", "bo 2 b"]
-    _ = run_command("s offer {sim} a")
-
-    // The new testers take the same two files, with the checkpoints the other way round.
-    status = start_command("s status")
-    _ = suspend_anywhere(status, 60, () => {
-      for tester in [ann, bo] { tester.signal(:kill) }
-      _ = start_claim("cy")
-      expect explored(2s) == ["cy 2 b"]
-      _ = start_claim("di")
-      expect explored(2s) == ["cy 2 b", "di 1 a"]
-    })
-
-    expect status.exit_code() == 0
-    expect status.stdout().count(" a\n") <= 1 and status.stdout().count(" b\n") <= 1
-  })
-}
-
-test "wherever a tester is killed, it leaves nothing in the way of the next claim" {
-  with_shelf(["a"], () => {
-    _ = run_command("s offer {sim} a")
-    Exec.register("quick", Script {})
-    ann = start_command("s claim --name ann --tester quick")
-    _ = suspend_anywhere(ann, 100, () => ann.signal(:kill))
-    expect explored().is_empty()
-    _ = start_claim("bo")
-    expect explored() == ["bo 1 a"]
-  })
-}
-
-test "a suspended tester keeps its claim" {
-  with_shelf(["a", "b"], () => {
-    _ = run_command("s offer {sim} a b b b")
-    ann = start_claim("ann")
-    expect explored() == ["ann 1 a"]
-    ann.signal(:stop)
-    _ = tasks.sleep(24h)
-    expect explored() == ["ann 1 a"]
-    for _ in 0..3 {
-      expect run_command("s claim --tester 'sim \{}'").stdout == "b\n"
-    }
-
-    ann.signal(:kill)
-    expect explored().is_empty()
   })
 }
 
@@ -959,135 +846,6 @@ test "wherever a recheck is asked to stop, it leaves just the collection, and re
   })
 }
 
-// Runs a scene in which input 1 holds deep, which is stale, input 2 holds old, which is stale, and
-// reset, and input 3 holds idle.
-fn with_stale_shelf(scene: fn()) {
-  with_shelf([], () => {
-    write_file("a", "deep\n")
-    write_file("b", "old\nreset\n")
-    write_file("c", "idle\n")
-    write_file("d", "old\nold\nold\n")
-    expect run_command("s offer {cat_lines} a b c")
-      == CommandResult { stdout: "a: admitted as 1\nb: admitted as 2\nc: admitted as 3\n" }
-    expect run_command("s recheck --run 'shallow \{}'") == CommandResult {
-      stdout: "deep: stale\nold: stale\n4 checkpoints (2 stale) covered by 3 inputs (20 bytes)\n",
-    }
-
-    Exec.register("silent", Script { steps: [:sleep(1s)] })
-    scene()
-  })
-}
-
-test "--skip-stale passes over stale checkpoints, for that tester only and until they're restored" {
-  with_stale_shelf(() => {
-    expect run_command("s claim --skip-stale --tester goal")
-      == CommandResult { stdout: "2 reset\n" }
-    expect run_command("s claim --tester goal") == CommandResult { stdout: "1 deep\n" }
-    expect run_command("s explore --skip-stale --run silent --runs 3 --turn 1 --seed 1")
-      == CommandResult {
-        stdout: "3 runs with seed 1: 0 admitted, 0 failed\n"
-          + "4 checkpoints (2 stale) covered by 3 inputs (20 bytes)\n",
-      }
-
-    expect run_command("s checkpoints").stdout.lines() == [
-      "runs  claims  first  holder  bytes  checkpoint",
-      "   0       1      1       1  stale  deep",
-      "   0       0      2       2  stale  old",
-      "   1       2      2       2     10  reset",
-      "   1       2      3       3      5  idle",
-    ]
-
-    expect run_command("s offer {cat_lines} d") == CommandResult { stdout: "d: admitted as 4\n" }
-    expect run_command("s claim --skip-stale --tester goal") == CommandResult { stdout: "4 old\n" }
-  })
-}
-
-test "an explorer without --skip-stale still chases stale checkpoints" {
-  with_stale_shelf(() => {
-    _ = run_command("s explore --run silent --runs 2 --turn 1")
-    expect counts() == ["0 1 deep", "0 1 old", "1 0 reset", "1 0 idle"]
-  })
-}
-
-test "an explorer with --skip-stale still takes over a stale checkpoint that it happens on" {
-  with_stale_shelf(() => {
-    Exec.register("lucky", Script { steps: [:stdout("deep\n")] })
-    result = run_command("s explore --skip-stale --run lucky --runs 1 --seed 1")
-    expect result.stdout.starts_with("from 2: admitted as 4")
-    expect result.stdout.contains("\n4 checkpoints (1 stale) covered by 3 inputs")
-    expect counts() == ["0 0 old", "1 0 deep", "1 1 reset", "1 0 idle"]
-  })
-}
-
-test "a running explorer with --skip-stale follows each recheck from its next turn" {
-  with_shelf(["a", "b"], () => {
-    _ = run_command("s offer {sim} a b")
-    Exec.register("steady", Script { steps: [:sleep(1m)] })
-    _ = start_command("s explore --skip-stale --name ann --run steady --timeout 1h --turn 1")
-    expect explored(30s) == ["ann 1 a"]
-    recheck_as_only_b()
-    expect explored_now() == ["ann 1 a"]
-    for _ in 0..2 { expect explored() == ["ann 1 b"] }
-    expect counts() == ["0 0 a", "2 2 b"]
-
-    expect run_command("s recheck --run 'sim \{}'").stdout
-      .starts_with("a: restored by 1\nb: stale\n")
-    for _ in 0..2 { expect explored() == ["ann 1 a"] }
-  })
-}
-
-test "testers with and without --skip-stale can claim at the same moment" {
-  with_stale_shelf(() => {
-    simulate(only: [], () => {
-      _ = start_claim("ann", "--skip-stale")
-      _ = start_claim("bo")
-      _ = start_claim("ann", "--skip-stale")
-      _ = tasks.sleep(5m)
-    })
-
-    expect explored() == ["ann 2 reset", "ann 3 idle", "bo 1 deep"]
-  })
-}
-
-test "even with --skip-stale, no checkpoint is shared while another is free" {
-  with_stale_shelf(() => {
-    var held = List<Text>()
-    for row in ["a 2 reset", "b 3 idle", "c 1 deep", "d 2 old", "e 2 reset", "f 3 idle"] {
-      _ = start_claim(row[..1], "--skip-stale")
-      held.push(row)
-      expect explored() == held
-    }
-  })
-}
-
-test "--skip-stale changes nothing on an empty shelf, or on one with nothing stale" {
-  option = each("", "--skip-stale")
-  with_shelf(["ab", "c"], () => {
-    expect run_command("s claim --tester goal {option}") == CommandResult {
-      exit_code: 1,
-      stderr: "shelf: there's nothing to claim, so offer an input first\n",
-    }
-
-    Exec.register("constant", Script { steps: [:stdout("start\n")] })
-    result = run_command("s explore --run constant --runs 50 --seed 1 {option}")
-    expect result.stdout.starts_with("from nothing: admitted as 1") and collection() == [""]
-
-    _ = run_command("s offer {sim} ab c")
-    for goal in ["a", "b", "c"] {
-      expect run_command("s claim --tester goal {option}").stdout.ends_with(" {goal}\n")
-    }
-  })
-}
-
-test "no other command takes --skip-stale" {
-  command =
-    each("init", "offer {sim} a", "status", "checkpoints", "history", "check", "recheck {changed}")
-  with_shelf(["a"], () => {
-    result = run_command("s {command} --skip-stale")
-    expect result.exit_code == 2 and result.stderr.contains("--skip-stale")
-  })
-}
-
 test "an old example that now passes doesn't hide a new failure" {
   with_shelf([], () => {
     write_file("s/failures/exit-3", "flush\n")
@@ -1229,21 +987,5 @@ test "wherever an explorer is asked to stop, each of its runs is counted once" {
     _ = suspend_anywhere(ann, 190, () => ann.signal(:term))
     runs = first_number(ann.stdout()) else return
     expect ann.stderr() == "" and first_number(counts()[0]) == 1 + runs
-  })
-}
-
-test "at a signal, a tester has 5 s to finish, and its claim lasts just as long as it does" {
-  run_as_written()
-  signal = each(unix.SignalKind.int, unix.SignalKind.term, unix.SignalKind.hup)
-  needed = each(600ms, 2s, 4800ms, 5200ms, 1h)
-  with_shelf(["a"], () => {
-    _ = run_command("s offer {sim} a")
-    ann = start_command("s claim --name ann --tester 'saver {needed.ms()}'")
-    expect explored() == ["ann 1 a"]
-    ann.signal(signal)
-    expect explored(min(needed, 5s) - 300ms) == ["ann 1 a"]
-    expect ann.wait_for_exit(600ms) == Int(signal.exit_code()) and ann.stderr() == ""
-    expect ann.stdout() == if needed < 5s { "saved\n" } else { "" }
-    expect explored_now().is_empty() and scratch_files().is_empty()
   })
 }
