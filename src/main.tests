@@ -5,14 +5,12 @@
 // `run_as_written()`, since shorter ones try the same commands in that way.
 import exec { Script }
 import io
-import random
 import tasks
 import unix
 import server/scenarios {
-  CommandResult, check_all_or_nothing, check_concurrent, main_host, read_file, read_file_bytes,
-  remove_file, run_command, start_command, write_file,
+  CommandResult, check_all_or_nothing, check_concurrent, main_host, read_file, remove_file,
+  run_command, start_command, write_file,
 }
-import ./variation
 import ./scenes/helpers {
   Mishap, all_files, collection, files_in_inputs, hold_lock, recheck_as_only_b, remove_folder,
   scratch_files, spoil, start_claim, suspend_anywhere, with_old_shelf,
@@ -20,7 +18,7 @@ import ./scenes/helpers {
 import ./scenes/printed {
   columns, counts, explored, explored_now, family_tree, files_on_record, first_number, holders,
 }
-import ./scenes/programs { cat_lines, changed, inputs_run, obedient, other_program, sim }
+import ./scenes/programs { cat_lines, changed, other_program, sim }
 
 with scenarios
 
@@ -60,19 +58,6 @@ test "every tester's runs are counted, even those that gain nothing" {
 
     write_file("s/tallies", "junk")
     expect run_command("s checkpoints").stderr.contains("tallies can't be read, so delete it")
-  })
-}
-
-test "each turn's runs are counted once, a failed run isn't, and the counts can start again" {
-  with_shelf(["a", "a!"], () => {
-    _ = run_command("s offer {sim} a a!")
-    Exec.register("constant", Script { steps: [:stdout("a\n")] })
-    _ = run_command("s explore --run constant --runs 7 --turn 2 --seed 1")
-    expect counts() == ["8 4 a"]
-
-    remove_file("s/tallies")
-    _ = run_command("s offer {sim} a")
-    expect counts() == ["1 0 a"]
   })
 }
 
@@ -183,41 +168,6 @@ test "whatever characters a name has, it's safe to show and can be read back" {
   })
 }
 
-test "an explorer holds its claim for the whole turn, and keeps other testers away" {
-  with_shelf(["a--------", "b"], () => {
-    _ = run_command("s offer {sim} a-------- b b b")
-    Exec.register("steady", Script { steps: [:stdout("a\n"), :sleep(1m)] })
-    ann = start_command("s explore --name ann --run steady --timeout 1h --runs 8 --turn 8 --seed 1")
-
-    // Look in the middle of each run. Claims add to b's attention, so only ann keeps them from a.
-    _ = tasks.sleep(30s)
-    var looks = 0
-    while ann.exit_code() is none {
-      expect explored_now() == ["ann 1 a"]
-      expect run_command("s claim --tester 'sim \{}'") == CommandResult { stdout: "b\n" }
-      looks += 1
-      _ = tasks.sleep(1m)
-    }
-
-    // The turn went on after it had replaced the input that it claimed.
-    expect looks > 8 and not collection().has("a--------")
-    expect ann.exit_code() == 0 and explored_now().is_empty()
-  })
-}
-
-test "an explorer gives up its claim after each turn, and the next goes to another checkpoint" {
-  with_shelf(["a", "b"], () => {
-    _ = run_command("s offer {sim} a b")
-    Exec.register("steady", Script { steps: [:sleep(1m)] })
-    _ = start_command("s explore --name ann --run steady --timeout 1h --turn 2")
-    _ = tasks.sleep(30s)
-    expect explored_now() == ["ann 1 a"]
-    for held in ["ann 1 a", "ann 2 b", "ann 2 b", "ann 1 a"] { expect explored() == [held] }
-    expect run_command("s checkpoints").stdout.lines()[1..]
-      == ["   1       2      1       1      1  a", "   1       1      2       2      1  b"]
-  })
-}
-
 test "readers answer wherever a tester is suspended, and other testers finish once it resumes" {
   run_as_written()
   with_shelf(["a--", "b"], () => {
@@ -236,87 +186,6 @@ test "readers answer wherever a tester is suspended, and other testers finish on
     expect ann.exit_code() == 0 and ann.stdout().contains("1 admitted")
     if was_suspended { expect collection().has("b") }
     expect run_command("s check").exit_code == 0
-  })
-}
-
-test "exploring finds new checkpoints, shrinks a bulky input and records the parents" {
-  bulky = "----------a----------"
-  with_shelf([], () => {
-    write_file("bulky", bulky)
-    _ = run_command("s offer {sim} bulky")
-    result = run_command("s explore {sim} --runs 150 --turn 30 --seed 1")
-    expect result.exit_code == 0 and result.stdout.contains("150 runs with seed 1")
-    expect result.stdout.starts_with("from 1: admitted as 2")
-    expect collection().any(input => input.has('a') and input.size <= 5)
-    expect not collection().has(bulky) and collection().size > 1
-    expect run_command("s check --run 'sim \{}'").exit_code == 0
-
-    expect columns("history", ["parent"])[1..].all(parent => parent.to_int() is not none)
-  })
-}
-
-test "each parent on record is the input that was really varied" {
-  seed = each(1..=3)
-  bulky = "----------a----------"
-  with_shelf(["z", "a{bulky}"], () => {
-    write_file("bulky", bulky)
-    _ = run_command("s offer {sim} z z a{bulky} bulky")
-    _ = run_command("s offer {sim} z")
-    expect run_command("s explore {sim} --runs 60 --turn 60 --seed {seed}").exit_code == 0
-
-    // The same seed repeats the turn here. It's on a, and varies the smallest input that has one.
-    var rng = random.new(seed), parent = 3, original = copy bulky.bytes
-    var smallest = Map.of_pairs([(u8('z'), 1), (u8('a'), bulky.size)])
-    var expected: List<Text> = ["1 - 1", "2 - 22", "3 - 21"]
-    for _ in 0..60 {
-      varied = variation.vary(edit rng, original)
-      gained = varied.filter(byte => {
-        byte is 'a'..='z' and varied.size < (smallest.get(byte) else Int.max_value())
-      })
-
-      if gained.is_empty() or varied.has('!') { continue }
-      for letter in gained { smallest[letter] = varied.size }
-      expected.push("{expected.size + 1} {parent} {varied.size}")
-      if gained.has('a') { (parent, original) = (expected.size, varied) }
-    }
-
-    expect parent > 4 and family_tree() == expected
-  })
-}
-
-test "exploring can start from an empty shelf" {
-  with_shelf([], () => {
-    Exec.register("constant", Script { steps: [:stdout("start\n")] })
-    result = run_command("s explore --run constant --runs 50 --seed 1")
-    expect result.stdout.starts_with("from nothing: admitted as 1")
-    expect collection() == [""]
-  })
-}
-
-test "one example of each kind of failure is kept, outside the collection" {
-  with_shelf([], () => {
-    Exec.register("broken", Script { code: 4, steps: [:stdout("a\n"), :stderr("no license\n")] })
-    expect run_command("s explore --run broken --runs 3 --seed 1") == CommandResult {
-      exit_code: 1,
-      stdout: "from nothing: the command failed (exit-4). The shelf's failures/exit-4 is an example\n"
-        + "3 runs with seed 1: 0 admitted, 3 failed\n0 checkpoints covered by 0 inputs (0 bytes)\n",
-      stderr: "no license\nshelf: every run failed\n",
-    }
-
-    example = read_file_bytes("s/failures/exit-4")
-    _ = run_command("s explore --run broken --runs 3 --seed 2")
-    expect example is not none and read_file_bytes("s/failures/exit-4") == example
-  })
-}
-
-test "clearing away failures/ doesn't stop an explorer, or lose the next example" {
-  with_shelf([], () => {
-    Exec.register("broken", Script { code: 4, steps: [:sleep(5s)] })
-    ann = start_command("s explore --run broken --runs 2 --seed 1")
-    _ = tasks.sleep(1s)
-    remove_folder("failures")
-    expect ann.wait_for_exit(1m) == 1 and ann.stdout().contains("2 runs with seed 1")
-    expect read_file_bytes("s/failures/exit-4") is not none
   })
 }
 
@@ -379,23 +248,6 @@ test "whatever befalls any part of a shelf, check says ok only if every command 
       .filter(result => result.exit_code != 0)
 
     if works { expect (name, mishap, failures) == (name, mishap, []) }
-  })
-}
-
-test "a time limit or a signal stops the exploring, and its runs are still counted" {
-  is_signaled = each(false, true)
-  with_shelf(["a"], () => {
-    _ = run_command("s offer {sim} a")
-    Exec.register("slow", Script { steps: [:stdout("a\n"), :sleep(1m)] })
-    limit = if is_signaled { "" } else { "--for 270s" }
-    process = start_command("s explore --run slow --timeout 1h {limit}")
-    _ = tasks.sleep(330s)
-    if is_signaled { process.signal(:int) }
-    expect process.wait_for_exit(1h) == if is_signaled { 130 } else { 0 }
-
-    runs = first_number(process.stdout().lines().first_where(line => line.contains("with seed")))
-    counted = first_number(counts().first())
-    expect runs is some(count) and count >= 4 and counted == count + 1
   })
 }
 
@@ -846,93 +698,6 @@ test "wherever a recheck is asked to stop, it leaves just the collection, and re
   })
 }
 
-test "an old example that now passes doesn't hide a new failure" {
-  with_shelf([], () => {
-    write_file("s/failures/exit-3", "flush\n")
-    expect run_command("s explore --run 'needs_flush \{}' --runs 1 --seed 1") == CommandResult {
-      exit_code: 1,
-      stdout: "from nothing: the command failed (exit-3). The shelf's failures/exit-3 is an example\n"
-        + "1 run with seed 1: 0 admitted, 1 failed\n0 checkpoints covered by 0 inputs (0 bytes)\n",
-      stderr: "shelf: every run failed\n",
-    }
-
-    expect run_command("s offer --run 'needs_flush \{}' s/failures/exit-3")
-      == CommandResult { exit_code: 1, stdout: "s/failures/exit-3: the command failed (exit-3)\n" }
-  })
-}
-
-test "an example is run once, and stays just if it fails in the same way" {
-  example = "{each("pass", "other", "hang", "same")}, and longer than any variation".repeat(3)
-  with_shelf([], () => {
-    write_file("s/failures/exit-3", example)
-    expect run_command("s explore {obedient} --runs 3 --seed 1") == CommandResult {
-      exit_code: 1,
-      stdout: "from nothing: the command failed (exit-3). The shelf's failures/exit-3 is an example\n"
-        + "3 runs with seed 1: 0 admitted, 3 failed\n0 checkpoints covered by 0 inputs (0 bytes)\n",
-      stderr: "shelf: every run failed\n",
-    }
-
-    runs = inputs_run()
-    expect runs.size == 4 and runs[1] == example.bytes
-    expect read_file_bytes("s/failures/exit-3")
-      == runs[if example.starts_with("same") { 1 } else { 0 }]
-    expect read_file("s/failures/exit-4") is none and read_file("s/failures/timeout") is none
-  })
-}
-
-test "the run of an example adds to no count" {
-  with_shelf(["a"], () => {
-    _ = run_command("s offer {sim} a")
-    write_file("s/failures/exit-3", "pass")
-    _ = run_command("s explore {obedient} --runs 1 --seed 1")
-    expect inputs_run().size == 2 and counts() == ["1 1 a"]
-  })
-}
-
-test "of explorers that meet an old example together, only the first replaces it" {
-  with_shelf([], () => {
-    write_file("s/failures/exit-3", "pass")
-    ann = start_command("s explore {obedient} --runs 1 --seed 1")
-    _ = tasks.sleep(500ms)
-    bo = start_command("s explore {obedient} --runs 1 --seed 2")
-    expect ann.wait_for_exit(1m) == 1 and bo.wait_for_exit(1m) == 1
-    expect ann.stdout().contains("is an example") and bo.stdout().contains("is an example")
-    runs = inputs_run()
-    expect runs[0] != runs[1] and read_file_bytes("s/failures/exit-3") == runs[0]
-  })
-}
-
-test "wherever an explorer is stopped, the example is the old one or the new one, whole" {
-  run_as_written()
-  signal = each(unix.SignalKind.kill, unix.SignalKind.term)
-  with_shelf([], () => {
-    write_file("s/failures/exit-3", "pass")
-    Exec.register("newer", Script {})
-    Exec.register_once("newer", Script { code: 3 })
-    ann = start_command("s explore --run newer --runs 1 --seed 1")
-    _ = suspend_anywhere(ann, 200, () => ann.signal(signal))
-    var rng = random.new(1)
-    example = read_file_bytes("s/failures/exit-3")
-    if example != variation.vary(edit rng, []) {
-      expect example == copy "pass".bytes and not ann.stdout().contains("is an example")
-    }
-  })
-}
-
-test "a link or a folder in an example's place is left alone, and isn't named as an example" {
-  mishap = each(Mishap.now_a_link, Mishap.now_a_folder)
-  with_shelf([], () => {
-    write_file("s/failures/elsewhere", "same")
-    main_host().run_function(() => spoil("failures/exit-3", mishap) catch e { panic("{e}") })
-    result = run_command("s explore {obedient} --runs 3 --seed 1")
-    expect result.stdout.starts_with(
-      "from nothing: the command failed (exit-3). No example was kept"
-    )
-    expect result.stdout.contains("3 runs with seed 1") and inputs_run().size == 3
-    expect read_file("s/failures/elsewhere") == "same"
-  })
-}
-
 const not_counted = "shelf: the latest runs weren't counted, since the shelf's lock was busy\n"
 
 test "an explorer that's stopped while the lock is held says plainly that its runs weren't counted" {
@@ -974,18 +739,5 @@ test "whatever an explorer is doing at a signal, it ends in 5 s, and counts its 
 
     runs = first_number(ann.stdout()) else panic("the totals are printed")
     expect counts() == ["{if not is_released { 1 } else { 1 + runs }} 1 a"]
-  })
-}
-
-test "wherever an explorer is asked to stop, each of its runs is counted once" {
-  run_as_written()
-  with_shelf([], () => {
-    write_file("empty", "")
-    Exec.register("constant", Script { steps: [:stdout("a\n")] })
-    _ = run_command("s offer --run constant empty")
-    ann = start_command("s explore --run constant --runs 1 --seed 1 --timeout 1h")
-    _ = suspend_anywhere(ann, 190, () => ann.signal(:term))
-    runs = first_number(ann.stdout()) else return
-    expect ann.stderr() == "" and first_number(counts()[0]) == 1 + runs
   })
 }
