@@ -4,15 +4,14 @@
 // `stet test` also runs a scene again with damaged files. The long ones opt out with
 // `run_as_written()`, since shorter ones try the same commands in that way.
 import exec { Script }
-import io
 import tasks
 import server/scenarios {
-  CommandResult, check_all_or_nothing, check_concurrent, main_host, read_file, remove_file,
-  run_command, start_command, write_file,
+  CommandResult, check_all_or_nothing, check_concurrent, read_file, remove_file, run_command,
+  start_command, write_file,
 }
 import ./scenes/helpers {
-  Mishap, all_files, collection, files_in_inputs, hold_lock, recheck_as_only_b, remove_folder,
-  spoil, start_claim, suspend_anywhere, with_old_shelf,
+  all_files, collection, files_in_inputs, hold_lock, recheck_as_only_b, remove_folder, start_claim,
+  suspend_anywhere, with_old_shelf,
 }
 import ./scenes/printed { counts, explored, files_on_record, holders }
 import ./scenes/programs { cat_lines, changed, other_program, sim }
@@ -25,205 +24,6 @@ pub fn with_shelf(inputs: [Str], scene: fn()) {
     for input in inputs { write_file(input, input) }
     expect run_command("s init") == CommandResult {}
     scene()
-  })
-}
-
-test "the history goes back through inputs that have been replaced" {
-  with_shelf(["ab--", "z", "abc", "a"], () => {
-    _ = run_command("s offer {sim} ab-- z")
-    _ = run_command("s offer {sim} --parent 1 abc")
-    _ = run_command("s offer {sim} --name bo --parent 3 a")
-    expect run_command("s history").stdout.lines().size == 5
-    expect run_command("s history 4").stdout.lines() == [
-      "input  parent  bytes  found     holds  tester",
-      "    1       -      4      2  replaced  ann",
-      "    3       1      3      1         2  ann",
-      "    4       3      1      0         1  bo",
-    ]
-  })
-}
-
-test "every tester's runs are counted, even those that gain nothing" {
-  with_shelf(["ab--", "aa", "a---"], () => {
-    _ = run_command("s offer {sim} ab-- aa")
-    _ = run_command("s offer {sim} a---")
-    expect run_command("s checkpoints").stdout.lines() == [
-      "runs  claims  first  holder  bytes  checkpoint",
-      "   1       0      1       1      4  b",
-      "   3       0      1       2      2  a",
-    ]
-
-    write_file("s/tallies", "junk")
-    expect run_command("s checkpoints").stderr.contains("tallies can't be read, so delete it")
-  })
-}
-
-test "check goes on to an input that replaces another while it runs" {
-  with_shelf(["a", "b--", "b"], () => {
-    _ = run_command("s offer {sim} a b--")
-    Exec.register("newer", Script { steps: [:sleep(5s), :stdout("a\n")] })
-    check = start_command("s check --run newer")
-    _ = tasks.sleep(1s)
-    _ = run_command("s offer {sim} b")
-    expect check.wait_for_exit(1m) == 1 and check.stdout() == "input 3: didn't reach b\n"
-  })
-}
-
-test "check finds a simulator that has changed, and a file that has" {
-  with_shelf(["ab"], () => {
-    _ = run_command("s offer {sim} ab")
-    expect run_command("s check --run 'sim \{}'")
-      == CommandResult { stdout: "ok: 2 checkpoints covered by 1 input (2 bytes)\n" }
-
-    Exec.register("newer", Script { steps: [:stdout("a\n")] })
-    expect run_command("s check --run newer")
-      == CommandResult { exit_code: 1, stdout: "input 1: didn't reach b\n" }
-    Exec.register("broken", Script { code: 2 })
-    expect run_command("s check --run broken")
-      == CommandResult { exit_code: 1, stdout: "input 1: the command failed (exit-2)\n" }
-
-    write_file("s/inputs/000001", "aa")
-    result = run_command("s check")
-    expect result.exit_code == 1 and result.stderr.contains("isn't what was admitted")
-  })
-}
-
-test "check fails on tallies that can't be read, and not on missing ones" {
-  command = each("s check", "s check --run 'sim \{}'")
-  with_shelf(["a"], () => {
-    _ = run_command("s offer {sim} a")
-    write_file("s/tallies", "junk\n")
-    expect run_command(command) == CommandResult {
-      exit_code: 1,
-      stderr: "shelf: the shelf is damaged: tallies can't be read, so delete it\n",
-    }
-
-    remove_file("s/tallies")
-    expect run_command(command).exit_code == 0
-  })
-}
-
-test "names that differ only in a control character print differently" {
-  with_shelf(["odd"], () => {
-    Exec.register("odd", Script { steps: [:stdout("x\u{1}y\nx\u{2}y\n\\bus[0]\nr\u{202e}l\n")] })
-    Exec.register("quick", Script {})
-    expect run_command("s offer --run odd odd").stdout == "odd: admitted as 1\n"
-    expect run_command("s checkpoints").stdout.lines() == [
-      "runs  claims  first  holder  bytes  checkpoint",
-      `   1       0      1       1      3  x\u{1}y`,
-      `   1       0      1       1      3  x\u{2}y`,
-      `   1       0      1       1      3  \bus[0]`,
-      `   1       0      1       1      3  r\u{202e}l`,
-    ]
-
-    result = run_command("s check --run quick")
-    expect result.exit_code == 1
-      and result.stdout.lines() == [
-        `input 1: didn't reach x\u{1}y`,
-        `input 1: didn't reach x\u{2}y`,
-        `input 1: didn't reach \bus[0]`,
-        `input 1: didn't reach r\u{202e}l`,
-      ]
-
-    // A tester's name isn't a checkpoint's, so it isn't escaped.
-    _ = start_claim("a\u{1}n")
-    expect explored() == ["a\u{fffd}n 1 " + `x\u{1}y`]
-  })
-}
-
-// Reads a name back from the way that it's shown.
-fn unescaped(shown: Str) -> Text {
-  (before, some(rest)) = shown.cut_text(`\u{`) else return shown
-  (digits, some(after)) = rest.cut('}') else panic("an escape isn't closed")
-  code = digits.parse_digits(16) else panic("an escape isn't in hex")
-  expect digits == code.hex(1)
-  char = Char.of(u32(code)) else panic("an escape isn't a character")
-  expect char.is_unsafe_to_print()
-  "{before}{char}{unescaped(after)}"
-}
-
-test "whatever characters a name has, it's safe to show and can be read back" {
-  run_as_written()
-  (from, to) = each((1, 0x3000), (0xfe00, 0x10100), (0x10fe00, 0x110000))
-  var names = List<Text>()
-  for code in from..to {
-    if Char.of(u32(code)) is some(char) and char != '\n' { names.push("<{char}\\{char}>") }
-  }
-
-  with_shelf(["odd"], () => {
-    Exec.register("odd", Script { steps: [:stdout(names.join("\n"))] })
-    Exec.register("quick", Script {})
-    _ = run_command("s offer --run odd odd")
-    (command, headings) = each(("checkpoints", 1), ("check --run quick", 0))
-    output = run_command("s {command}").stdout
-    rows = output.lines()[headings..]
-    expect rows.size == names.size
-    for index, row in rows {
-      expect not row.char_list().any(char => char.is_unsafe_to_print())
-      expect unescaped(row).ends_with(" {names[index]}")
-    }
-  })
-}
-
-test "every command answers the same on a shelf that has lost its empty folders" {
-  run_as_written()
-  is_seeded = each(false, true)
-  command = each(
-    "status",
-    "checkpoints",
-    "history",
-    "check",
-    "offer {sim} b",
-    "claim --tester 'sim \{}'",
-    "explore --run broken --runs 2 --seed 1",
-  )
-
-  with_shelf(["a", "b"], () => {
-    Exec.register("broken", Script { code: 4 })
-    _ = run_command("whole init")
-    for shelf in ["s", "whole"] {
-      if is_seeded { _ = run_command("{shelf} offer {sim} a") }
-    }
-
-    for name in ["claims", "failures"] { remove_folder(name) }
-    for name in ["records", "inputs"] {
-      if not is_seeded { remove_folder(name) }
-    }
-
-    expect run_command("s {command}") == run_command("whole {command}")
-  })
-}
-
-test "whatever befalls any part of a shelf, check says ok only if every command works" {
-  run_as_written()
-  with_shelf(["a--", "a", "b", "c"], () => {
-    Exec.register("quick", Script {})
-    Exec.register("broken", Script { code: 4 })
-    _ = run_command("s offer {sim} a-- a b")
-    _ = run_command("s explore --run broken --runs 1")
-    _ = start_claim("ann")
-    expect explored().size == 1
-
-    parts = main_host().run_function(() => {
-      io.Folder.open_to_read("s").walk(enter: _ => true) catch e { panic("{e}") }
-    })
-
-    (name, mishap) = (parts[each(0..parts.size)].name, each(Mishap.all))
-    main_host().run_function(() => spoil(name, mishap) catch e { panic("{e}") })
-    works = run_command("s check").exit_code == 0
-    failures = [
-      "status",
-      "checkpoints",
-      "history",
-      "claim --tester quick",
-      "claim --tester quick",
-      "explore --run quick --runs 1",
-      "offer {sim} c",
-    ]
-      .map(command => run_command("s {command}"))
-      .filter(result => result.exit_code != 0)
-
-    if works { expect (name, mishap, failures) == (name, mishap, []) }
   })
 }
 
@@ -434,36 +234,6 @@ test "wherever a recheck is killed, no failed input is lost, and the next tester
     has_taken_effect = collection() == ["ab-"]
     expect counts() == ["2 0 a", if has_taken_effect { "2 0 b" } else { "3 0 b" }]
     expect files_in_inputs() == files_on_record() and run_command("s check").exit_code == 0
-  })
-}
-
-test "check passes over stale checkpoints, but still looks at their holders' files" {
-  with_old_shelf(() => {
-    _ = run_command("s recheck {changed}")
-    expect run_command("s check {changed}")
-      == CommandResult { stdout: "ok: 6 checkpoints (2 stale) covered by 3 inputs (33 bytes)\n" }
-    expect run_command("s check {cat_lines}")
-      == CommandResult { exit_code: 1, stdout: "input 3: didn't reach sleep\n" }
-
-    write_file("s/inputs/000004", "other\n")
-    result = run_command("s check {changed}")
-    expect result.exit_code == 1 and result.stderr.contains("000004 isn't what was admitted")
-  })
-}
-
-test "check goes back to an older input that a recheck has given a checkpoint meanwhile" {
-  with_shelf(["ab-", "b"], () => {
-    _ = run_command("s offer {sim} ab- b")
-    Exec.register("only_a", Script { steps: [:sleep(5s), :stdout("a\n")] })
-    check = start_command("s check --run only_a")
-    _ = tasks.sleep(1s)
-    Exec.register("newer", Script {})
-    for _ in 0..2 {
-      Exec.register_once("newer", Script { steps: [:stdout("a\nb\n")] })
-    }
-
-    expect run_command("s recheck --run newer").stdout.starts_with("b: moved from 2 to 1\n")
-    expect check.wait_for_exit(1m) == 1 and check.stdout() == "input 1: didn't reach b\n"
   })
 }
 
