@@ -5,15 +5,12 @@ import os
 import shlex
 import signal
 import subprocess
-import tempfile
 import time
 from concurrent.futures import ThreadPoolExecutor
-from contextlib import suppress
 from itertools import product
-from pathlib import Path
 
-PROGRAM = os.environ["PROGRAM"]
-PATIENCE = 30  # Seconds.
+from helpers import PATIENCE, TesterFolder, start, wait_until
+
 LEFT_RUNNING = "shelf: the tester left a process running, which was killed\n"
 
 # The runtime prints this in a development build, such as `stet test` makes, and in no other.
@@ -23,28 +20,20 @@ DEVELOPMENT_NOTE = (
 )
 
 
-class Claim:
-    """Runs a shell script as the tester, in a new folder that has a shelf of its own."""
+class Claim(TesterFolder):
+    """Runs a shell script as the tester, with no terminal."""
 
     def __init__(self, script):
-        self.folder = Path(tempfile.mkdtemp(dir=".")).resolve()
-        (self.folder / "scratch").mkdir()
-        (self.folder / "tester").write_text(script)
-        self.shelf("init")
-        self.shelf("offer", "--run", "echo a", "tester")
-        self.process = subprocess.Popen(
-            [PROGRAM, "s", "claim", "--tester", "sh tester"],
+        super().__init__(script)
+        self.process = start(
+            *["claim", "--tester", "sh tester"],
             cwd=self.folder,
-            env={**os.environ, "TMPDIR": str(self.folder / "scratch")},
+            scratch=str(self.scratch),
             stdout=subprocess.PIPE,
             stderr=subprocess.PIPE,
             text=True,
             start_new_session=True,
         )
-
-    def shelf(self, *arguments):
-        command = [PROGRAM, "s", *arguments]
-        return subprocess.check_output(command, cwd=self.folder, text=True, timeout=PATIENCE)
 
     def wait_for(self, name):
         """Waits until the tester has made this file."""
@@ -54,29 +43,9 @@ class Claim:
         """Returns the exit code, the output and the errors, and checks that nothing is left."""
         output, errors = self.process.communicate(timeout=PATIENCE)
         expect(self.processes(), [])
-        expect(os.listdir(self.folder / "scratch"), [])
+        expect(os.listdir(self.scratch), [])
         assert not self.is_held()
         return self.process.returncode, output, errors.replace(DEVELOPMENT_NOTE, "")
-
-    def is_held(self):
-        return "nobody is exploring" not in self.shelf("status")
-
-    def processes(self):
-        """Returns the tester's processes, which are known by their variables."""
-        marks = {b"SHELF_PARENT=1", b"TMPDIR=" + bytes(self.folder / "scratch")}
-        found = []
-        for pid in filter(str.isdigit, os.listdir("/proc")):
-            with suppress(OSError):
-                if marks <= set(Path(f"/proc/{pid}/environ").read_bytes().split(b"\0")):
-                    found.append(int(pid))
-        return found
-
-
-def wait_until(condition):
-    deadline = time.monotonic() + PATIENCE
-    while not condition():
-        assert time.monotonic() < deadline, "it didn't happen in time"
-        time.sleep(0.02)
 
 
 def expect(found, expected):
@@ -101,14 +70,14 @@ claim.process.terminate()
 expect(claim.finish(), (-signal.SIGTERM, "saved\n", ""))
 
 # Each of these starts `work` in a different way. All but the first end at once when signaled.
-STARTS = ["exec work", "work & wait", "(work &); sleep 60", "setsid work & wait"]
+LAUNCHES = ["exec work", "work & wait", "(work &); sleep 60", "setsid work & wait"]
 SAVING = "trap 'sleep 2; echo saved; exit' TERM; sh -c ': > ready; exec sleep 60' & wait"
 STUBBORN = "trap '' INT TERM HUP; : > ready; sleep 60"
 CROWDED = "for n in $(seq 200); do setsid sleep 60 & done; " + STUBBORN  # It's slow to kill.
 
 
-def start_work(start, work):
-    claim = Claim(f"export WORK={shlex.quote(work)}\n" + start.replace("work", 'sh -c "$WORK"'))
+def start_work(launch, work):
+    claim = Claim(f"export WORK={shlex.quote(work)}\n" + launch.replace("work", 'sh -c "$WORK"'))
     claim.wait_for("ready")
     return claim
 
@@ -120,18 +89,18 @@ def wait_for_release(claim):
         expect(claim.processes(), [])
 
 
-def stop(start, work, sent):
-    claim = start_work(start, work)
+def stop(launch, work, sent):
+    claim = start_work(launch, work)
     began = time.monotonic()
     claim.process.send_signal(sent)
     wait_for_release(claim)
     expect(claim.finish(), (-sent, "saved\n" if work == SAVING else "", ""))
     taken = time.monotonic() - began
-    assert taken >= (2 if work == SAVING else 5), f"{start}, {work}, {sent}: it took {taken} s"
+    assert taken >= (2 if work == SAVING else 5), f"{launch}, {work}, {sent}: it took {taken} s"
 
 
-def kill(start, kill_with):
-    claim = start_work(start, CROWDED)
+def kill(launch, kill_with):
+    claim = start_work(launch, CROWDED)
     kill_with(claim.process.pid, signal.SIGKILL)
     wait_for_release(claim)
     claim.process.communicate(timeout=PATIENCE)
@@ -141,6 +110,6 @@ SIGNALS = [signal.SIGINT, signal.SIGTERM, signal.SIGHUP]
 for sent in SIGNALS:
     signal.signal(sent, signal.SIG_DFL)  # One that's ignored here would be ignored by `claim`.
 with ThreadPoolExecutor(8) as pool:
-    list(pool.map(lambda case: stop(*case), product(STARTS, [SAVING, STUBBORN], SIGNALS)))
-for case in product(STARTS, [os.kill, os.killpg]):
+    list(pool.map(lambda case: stop(*case), product(LAUNCHES, [SAVING, STUBBORN], SIGNALS)))
+for case in product(LAUNCHES, [os.kill, os.killpg]):
     kill(*case)

@@ -8,22 +8,11 @@ import subprocess
 import time
 from pathlib import Path
 
-PROGRAM = os.environ["PROGRAM"]
-PATIENCE = 60  # Seconds.
-# A killed recheck leaves its scratch folder behind.
-ENV = {**os.environ, "TMPDIR": os.getcwd(), "LC_ALL": "C"}
-started = []
+from helpers import kill_started, shelf, start
 
-
-def shelf(*arguments):
-    command = [PROGRAM, "s", *arguments]
-    return subprocess.run(command, check=True, capture_output=True, text=True, env=ENV).stdout
-
-
-def start(*arguments):
-    streams = {"stdout": subprocess.PIPE, "stderr": subprocess.PIPE}
-    started.append(subprocess.Popen([PROGRAM, "s", *arguments], text=True, env=ENV, **streams))
-    return started[-1]
+TIME_TO_END = 60  # Seconds.
+CAPTURED = {"stdout": subprocess.PIPE, "stderr": subprocess.PIPE, "text": True}
+os.environ["LC_ALL"] = "C"  # So the simulator's ranges of letters are those of ASCII.
 
 
 def checkpoints():
@@ -41,15 +30,15 @@ def change_simulator(pattern):
     simulator = f"grep -ao {pattern}"
     before, records = checkpoints(), files("records")
     options = ["--run", simulator, "--turn", "10", "--for", "2m"]
-    testers = [start("explore", *options) for _ in range(3)]
-    victim, *rechecks = [start("recheck", "--run", simulator) for _ in range(3)]
+    testers = [start("explore", *options, **CAPTURED) for _ in range(3)]
+    victim, *rechecks = [start("recheck", "--run", simulator, **CAPTURED) for _ in range(3)]
     time.sleep(random.uniform(0, 0.3))
     victim.kill()
     while any(recheck.poll() is None for recheck in rechecks):
         shelf("check")  # It mustn't mistake a step that's under way for damage.
 
     for recheck in rechecks:
-        output, errors = recheck.communicate(timeout=PATIENCE)
+        output, errors = recheck.communicate(timeout=TIME_TO_END)
         failed = re.findall(r"^input (\d+): the command failed", output, re.MULTILINE)
         assert errors == "" and recheck.returncode == (1 if failed else 0), errors
         assert all(Path(f"s/failures/input-{number}").exists() for number in failed)
@@ -57,7 +46,7 @@ def change_simulator(pattern):
     time.sleep(0.2)
     for tester in testers:
         tester.terminate()
-        errors = tester.communicate(timeout=PATIENCE)[1]
+        errors = tester.communicate(timeout=TIME_TO_END)[1]
         assert tester.returncode == -signal.SIGTERM, errors
 
     shelf("claim", "--tester", "true")  # Any writer clears away what the kill left.
@@ -82,8 +71,6 @@ try:
     for letters in ["b-m", "h-t", "n-zA-F", "b-fn-p", "A-Zb-c", "b-z", "x-zM-Z"]:
         change_simulator(f"[a{letters}]")  # So some input always reaches something.
 finally:
-    for process in started:
-        process.kill()
-        process.wait()
+    kill_started()
 
 print(shelf("status"), end="")

@@ -2,7 +2,6 @@
 """Runs real testers on one shelf while killing some, and checks the rules from the outside."""
 import fcntl
 import json
-import os
 import random
 import signal
 import subprocess
@@ -10,19 +9,15 @@ import time
 from hashlib import sha256
 from pathlib import Path
 
-PROGRAM = os.environ["PROGRAM"]
+from helpers import shelf, start
+
 SIMULATOR = "cat"  # So an input is its own list of checkpoints, and there's always a new one.
 SECONDS = 11
-ENV = {**os.environ, "TMPDIR": os.getcwd()}  # A killed tester leaves its scratch folder behind.
-
-
-def shelf(*arguments):
-    return subprocess.run([PROGRAM, "s", *arguments], check=True, capture_output=True, text=True)
 
 
 def start_tester():
-    command = [PROGRAM, "s", "explore", "--run", SIMULATOR, "--turn", "10", "--for", "60s"]
-    return subprocess.Popen(command, stdout=subprocess.DEVNULL, env=ENV)
+    options = ["--run", SIMULATOR, "--turn", "10", "--for", "60s"]
+    return start("explore", *options, stdout=subprocess.DEVNULL)
 
 
 def reached(data):
@@ -78,7 +73,7 @@ finally:
     codes = [tester.wait() for tester in testers]
 
 assert all(code == -signal.SIGTERM for code in codes), codes
-assert "nobody is exploring" in shelf("status").stdout
+assert "nobody is exploring" in shelf("status")
 shelf("offer", "--run", SIMULATOR, "seed")  # Any writer clears away what the kills left.
 assert all(file.read_bytes() == saved for file, saved in history.items()), "a record was rewritten"
 
@@ -102,7 +97,7 @@ assert set(inputs) == set(holder.values()) and len(inputs) < len(records)
 assert smallest_sizes(inputs) == {name: size_of[number] for name, number in holder.items()}
 assert all(name in reached(inputs[number]) for name, number in holder.items())
 
-rows = [row.split() for row in shelf("checkpoints").stdout.split("\n")[1:-1]]
+rows = [row.split() for row in shelf("checkpoints").split("\n")[1:-1]]
 listed = sorted((int(row[2]), int(row[3])) for row in rows)
 assert listed == sorted((first[name], holder[name]) for name in holder)
 print(f"{len(records)} admitted, {len(inputs)} kept, {len(holder)} checkpoints")

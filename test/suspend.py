@@ -9,23 +9,11 @@ import subprocess
 import time
 from pathlib import Path
 
-PROGRAM = os.environ["PROGRAM"]
-ENV = {**os.environ, "TMPDIR": os.getcwd()}  # A killed tester leaves its scratch folder behind.
-PATIENCE = 30  # Seconds. A command that waits for a suspended tester would never end.
+from helpers import PATIENCE, kill_started, shelf, start
+
 WAITING = b"shelf: waiting for the shelf's lock, which a suspended tester may have\n"
 GAVE_UP = b"shelf: gave up waiting for the shelf's lock\n"
 NOT_COUNTED = b"shelf: the latest runs weren't counted, since the shelf's lock was busy\n"
-started = []
-
-
-def shelf(*arguments):
-    command = [PROGRAM, "s", *arguments]
-    return subprocess.run(command, check=True, capture_output=True, timeout=PATIENCE).stdout
-
-
-def start(*arguments, **streams):
-    started.append(subprocess.Popen([PROGRAM, "s", *arguments], env=ENV, **streams))
-    return started[-1]
 
 
 def suspend(process):
@@ -61,7 +49,7 @@ def offer_behind(tester, name):
     Path(name).write_text(name)
     offer = start("offer", "--run", "cat", name, stdout=subprocess.PIPE, stderr=subprocess.PIPE)
     time.sleep(0.3)
-    assert offer.poll() is None and name.encode() not in shelf("checkpoints")
+    assert offer.poll() is None and name not in shelf("checkpoints")
     return offer
 
 
@@ -90,14 +78,14 @@ try:
     assert time.monotonic() - began >= 10 and is_shelf_locked() and offer.poll() is None
     tester.kill()
     expect_admitted(offer)
-    assert b"nobody is exploring" in shelf("status")
+    assert "nobody is exploring" in shelf("status")
     shelf("check", "--run", "cat")
 
     # An explorer that's stopped while the lock is held ends in time, and leaves nothing behind.
     os.mkdir("scratch")
-    ENV["TMPDIR"] = "scratch"
     simulator = "sh -c 'echo >> runs; echo a'"
-    stopped = start("explore", "--run", simulator, "--turn", "1000000", stderr=subprocess.PIPE)
+    options = ["--run", simulator, "--turn", "1000000"]
+    stopped = start("explore", *options, scratch="scratch", stderr=subprocess.PIPE)
     while not Path("runs").exists() or Path("runs").stat().st_size < 10:
         time.sleep(0.05)
     with open("s/shelf.lock") as lock:
@@ -106,6 +94,4 @@ try:
         assert stopped.communicate(timeout=PATIENCE)[1] == NOT_COUNTED
     assert stopped.returncode == -signal.SIGTERM and os.listdir("scratch") == []
 finally:
-    for process in started:
-        process.kill()
-        process.wait()
+    kill_started()

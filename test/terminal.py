@@ -3,36 +3,28 @@
 import os
 import select
 import signal
-import subprocess
-import tempfile
 import time
 from concurrent.futures import ProcessPoolExecutor
-from contextlib import suppress
 from multiprocessing import get_context
-from pathlib import Path
 
-PROGRAM = os.environ["PROGRAM"]
-PATIENCE = 30  # Seconds.
+from helpers import PATIENCE, TesterFolder, wait_until
+
 PROMPT = "prompt> "
 CLAIM = '"$PROGRAM" s claim --tester "sh tester"'
 
 
-class Terminal:
-    """Has an interactive shell, in a new folder with a shelf and the given script as `tester`."""
+class Terminal(TesterFolder):
+    """Has an interactive shell in the tester's folder."""
 
     def __init__(self, script):
-        self.folder = Path(tempfile.mkdtemp(dir=".")).resolve()
-        (self.folder / "scratch").mkdir()
-        (self.folder / "tester").write_text(script)
-        self.shelf("init")
-        self.shelf("offer", "--run", "echo a", "tester")
+        super().__init__(script)
         self.unread = ""
         self.shell, self.keyboard = os.forkpty()
         if self.shell == 0:
             for sent in [signal.SIGINT, signal.SIGQUIT, signal.SIGHUP, signal.SIGPIPE]:
                 signal.signal(sent, signal.SIG_DFL)
             os.chdir(self.folder)
-            scratch = str(self.folder / "scratch")
+            scratch = str(self.scratch)
             env = {**os.environ, "PS1": PROMPT, "ENV": "", "TERM": "xterm", "TMPDIR": scratch}
             os.execvpe("sh", ["sh", "-i"], env)
         self.expect(PROMPT)
@@ -44,10 +36,6 @@ class Terminal:
         os.kill(self.shell, signal.SIGKILL)
         os.waitpid(self.shell, 0)
         os.close(self.keyboard)
-
-    def shelf(self, *arguments):
-        command = [PROGRAM, "s", *arguments]
-        return subprocess.check_output(command, cwd=self.folder, text=True, timeout=PATIENCE)
 
     def type(self, keys):
         os.write(self.keyboard, keys.encode())
@@ -69,30 +57,9 @@ class Terminal:
         assert f"code={code}\r" in answer, f"expected {code}, but got {shown + answer!r}"
         return shown
 
-    def states(self):
-        """Returns the name and state of the tester's processes, known by their variables."""
-        marks = {b"SHELF_PARENT=1", b"TMPDIR=" + bytes(self.folder / "scratch")}
-        found = []
-        for pid in filter(str.isdigit, os.listdir("/proc")):
-            with suppress(OSError):
-                if marks <= set(Path(f"/proc/{pid}/environ").read_bytes().split(b"\0")):
-                    _, name, state = Path(f"/proc/{pid}/stat").read_text().split()[:3]
-                    found.append((name.strip("()"), state))
-        return found
-
-    def is_held(self):
-        return "nobody is exploring" not in self.shelf("status")
-
     def expect_nothing_left(self):
         wait_until(lambda: not self.is_held())
-        assert self.states() == [] and os.listdir(self.folder / "scratch") == []
-
-
-def wait_until(condition):
-    deadline = time.monotonic() + PATIENCE
-    while not condition():
-        assert time.monotonic() < deadline, "it didn't happen in time"
-        time.sleep(0.02)
+        assert self.processes() == [] and os.listdir(self.scratch) == []
 
 
 PROMPTING = 'echo "name?"; read answer < /dev/tty; echo "got $answer"; exit 7'
@@ -134,7 +101,7 @@ def start(terminal, job):
     terminal.type(job + "\n")
     if ASKS in (terminal.folder / "tester").read_text():
         terminal.type("ann\n")
-    wait_until(lambda: ("sleep", "S") in terminal.states())
+    wait_until(lambda: ("sleep", "S") in terminal.processes())
 
 
 def pause(script, job):
@@ -143,10 +110,10 @@ def pause(script, job):
         for resume in ["fg\n", "bg; fg\n", "fg\n"]:
             terminal.type("\x1a")
             terminal.expect(PROMPT)
-            wait_until(lambda: ("sleep", "T") in terminal.states())
+            wait_until(lambda: ("sleep", "T") in terminal.processes())
             assert terminal.is_held()
             terminal.type(resume)
-            wait_until(lambda: ("sleep", "S") in terminal.states())
+            wait_until(lambda: ("sleep", "S") in terminal.processes())
             wait_until(lambda: os.tcgetpgrp(terminal.keyboard) != terminal.shell)
             time.sleep(0.5)  # The shell's SIGCONT would cancel a Ctrl-Z that came before it.
         terminal.type("\x03")
@@ -215,7 +182,7 @@ def end_abruptly(how):
         else:
             os.killpg(claim, how)
         wait_until(lambda: not terminal.is_held())
-        assert terminal.states() == []
+        assert terminal.processes() == []
 
 
 def share_with_script():
