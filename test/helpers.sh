@@ -17,6 +17,11 @@ expect_text() {
   grep -qF -- "$2" "$1" || { echo "expected '$2' in $1, but got: $(cat "$1")"; exit 1; }
 }
 
+# Checks that the last command printed just these lines, or nothing if none are given.
+expect_output() {
+  for line in "$@"; do printf '%s\n' "$line"; done | diff - out
+}
+
 # With cat as the simulator, an input is its own list of checkpoints. These two reach a and b.
 printf 'a\n\n\nb\n' > bulky
 printf 'b\na' > small
