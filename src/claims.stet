@@ -33,7 +33,7 @@ pub fn Held.share(self) -> net.Conn {
 }
 
 // The files in claims/, by whether a tester still holds them.
-data Survey { live: Map<Text, Claim> = Map(), stale: List<Text> = [] }
+data Survey { live: Map<Text, Claim> = Map(), ended: List<Text> = [] }
 
 // Claims an input to vary. Returns none if the shelf is empty.
 pub fn acquire(edit store: Store, tester: Str, skips_stale: Bool) -> Held? {
@@ -56,7 +56,7 @@ pub fn acquire(edit store: Store, tester: Str, skips_stale: Bool) -> Held? {
 
   // Another tester's claim is never removed, or replaced by this one.
   claim before io.Folder.remove(_, file, _) {
-    file == draft or (last survey returned found and found.stale.has(file))
+    file == draft or (last survey returned found and found.ended.has(file))
   }
 
   claim before io.Folder.rename(_, _, file, _, _) {
@@ -64,8 +64,8 @@ pub fn acquire(edit store: Store, tester: Str, skips_stale: Bool) -> Held? {
   }
 
   _lock = store.lock()
-  Survey { live, stale } = survey(store)
-  for file in stale { store.folder.remove(file, durable: false) }
+  Survey { live, ended } = survey(store)
+  for file in ended { store.folder.remove(file, durable: false) }
 
   var counts = tallies.load(store)
   claimed = live.values().map(other => other.checkpoint)
@@ -111,7 +111,7 @@ fn survey(store: Store) -> Survey {
         fail Problem.damaged(file, "can't be read as a claim")
       }
     } else {
-      found.stale.push(file)
+      found.ended.push(file)
     }
   }
 

@@ -8,9 +8,9 @@ pub type Findings { names: Set<Text> = Set(), reached: Map<InputId, List<u32>> =
     every position in positions { position < @names.size }
   }
 
-// `changes` has the oldest checkpoint first, and `shelf` is what they lead to. `runs` has the
-// number of inputs that reached each checkpoint.
-pub data Outcome { changes: Map<Text, Change>, shelf: Shelf, runs: Map<Text, Size> }
+// What a recheck would do. `changes` has the oldest checkpoint first, and `shelf` is what they lead
+// to. `runs` has the number of inputs that reached each checkpoint.
+pub data Revision { changes: Map<Text, Change>, shelf: Shelf, runs: Map<Text, Size> }
 
 pub spec fn reaches(findings: Findings, id: InputId, name: Text) -> Bool {
   findings.reached.get(id) is some(positions)
@@ -77,32 +77,32 @@ pub fn Findings.remaining(self, shelf: Shelf) -> List<InputId> {
 }
 
 // Returns none if the shelf has inputs and none of them reached anything.
-pub fn Findings.outcome(self, shelf: Shelf) -> Outcome? {
+pub fn Findings.revision(self, shelf: Shelf) -> Revision? {
   proved require is_complete(self, shelf)
 
   claim succeeds and (result is none) == is_broken(self, shelf)
-  claim if succeeds and result is some(outcome) {
-    is_applied(shelf.checkpoints, outcome.shelf.checkpoints, outcome.changes)
+  claim if succeeds and result is some(revision) {
+    is_applied(shelf.checkpoints, revision.shelf.checkpoints, revision.changes)
   }
 
   // What was reached is held by the smallest input that reached it, and just the rest is stale.
-  claim if succeeds and result is some(outcome) {
+  claim if succeeds and result is some(revision) {
     every name: Text {
       if is_reached(self, shelf, name) {
-        outcome.shelf.checkpoints.get(name) is some(now)
+        revision.shelf.checkpoints.get(name) is some(now)
           and not now.is_stale
           and is_smallest(self, shelf, name, now.holder)
       } else if shelf.checkpoints.get(name) is some(was) {
-        outcome.shelf.checkpoints.get(name) == Checkpoint { ..was, is_stale: true }
+        revision.shelf.checkpoints.get(name) == Checkpoint { ..was, is_stale: true }
       } else {
-        not outcome.shelf.checkpoints.has(name)
+        not revision.shelf.checkpoints.has(name)
       }
     }
   }
 
   // No checkpoint is left with an input that had already been replaced.
-  claim if succeeds and result is some(outcome) {
-    every name, change in outcome.changes {
+  claim if succeeds and result is some(revision) {
+    every name, change in revision.changes {
       shelf.allows(name, change) and if change is :held_by(id) { is_kept(shelf, id) }
     }
   }
@@ -127,7 +127,7 @@ pub fn Findings.outcome(self, shelf: Shelf) -> Outcome? {
 
   var changed = copy shelf
   changed.apply(changes)
-  Outcome { changes, shelf: changed, runs: @runs(ids) }
+  Revision { changes, shelf: changed, runs: @runs(ids) }
 }
 
 // Returns the input that should hold each checkpoint that was reached. They're in the order of

@@ -8,7 +8,7 @@ test "new checkpoints are numbered by their holders' ids, and then as those list
   _ = shelf.admit(sized(5), ["b"])
   findings.add(2, ["x", "b", "w"])
   findings.add(1, ["w", "z", "x", "y", "a"])
-  expect findings.outcome(shelf)?.changes.keys() == ["z", "y", "x", "w"]
+  expect findings.revision(shelf)?.changes.keys() == ["z", "y", "x", "w"]
 }
 
 test "an input that has been replaced since it was run wins nothing, and isn't counted" {
@@ -20,8 +20,8 @@ test "an input that has been replaced since it was run wins nothing, and isn't c
   _ = shelf.admit(sized(4), ["b"])
   expect findings.remaining(shelf) == [3]
   findings.add(3, ["b"])
-  outcome = findings.outcome(shelf) else panic("something was reached")
-  expect outcome.changes.is_empty() and outcome.runs["a"] == 1 and outcome.runs["b"] == 1
+  revision = findings.revision(shelf) else panic("something was reached")
+  expect revision.changes.is_empty() and revision.runs["a"] == 1 and revision.runs["b"] == 1
 }
 
 type Place = a | b | c | d
@@ -83,15 +83,15 @@ test "any series of offers and rechecks agrees with a plain model" (steps: List<
 
         before = copy model.checkpoints
         runs = model.recheck(lists)
-        outcome = findings.outcome(shelf) else {
+        revision = findings.revision(shelf) else {
           expect runs is none
           continue
         }
 
-        expect runs == Place.all.map(place => Int(outcome.runs.get(place.name) else 0))
-        expect outcome.changes.keys()
+        expect runs == Place.all.map(place => Int(revision.runs.get(place.name) else 0))
+        expect revision.changes.keys()
           == model.checkpoints.filter((name, now) => before.get(name) != now).keys()
-        shelf = outcome.shelf
+        shelf = revision.shelf
       }
     }
 

@@ -29,14 +29,15 @@ type Action =
   | init  // make an empty shelf
   | offer(files: Files, OfferOptions)  // run these inputs, and keep the useful ones
   | explore(ExploreOptions)  // keep claiming inputs, and offering random variations of them
-  | lend(ClaimOptions)  // claim an input while a tester of your own varies it
+  | claim_input(ClaimOptions)  // claim an input while a tester of your own varies it
   | status  // show the totals, and who is exploring what
   | checkpoints  // list the checkpoints, with the rarest first
   | history(id: InputId?)  // list the inputs that were admitted, or the ones that led to ID
   | check(CheckOptions)  // check that the collection is intact
   | recheck(RecheckOptions)  // run the collection again, after the simulator has changed
 
-Action is cli.Cli { lend as "claim" }
+// `claim` is a word of the language, so the code has a longer name for it.
+Action is cli.Cli { claim_input as "claim" }
 
 type Files = List<cli.File> where it.size > 0
 type Count = Int where it >= 1
@@ -164,7 +165,7 @@ fn explore(shelf: Path, options: ExploreOptions) -> u8 {
 }
 
 // Holds a claim for as long as the user's own tester runs, and returns that tester's exit code.
-fn lend(shelf: Path, options: ClaimOptions) -> u8 {
+fn claim_input(shelf: Path, options: ClaimOptions) -> u8 {
   var opened = store.open_to_edit(shelf)
   held = claims.acquire(edit opened, options.name else default_name(), options.skips_stale)
     else return io.report(1, "shelf: there's nothing to claim, so offer an input first")
@@ -217,11 +218,11 @@ fn recheck(shelf: Path, options: RecheckOptions) -> u8 {
 
   opened = if options.is_dry_run { store.open_to_read(shelf) } else { store.open_to_edit(shelf) }
   simulator = Simulator { command: options.run, timeout: options.timeout }
-  var job = Recheck.new(opened, simulator)
-  result = if options.is_dry_run { job.preview() } else { job.carry_out() }
+  var rechecking = Recheck.new(opened, simulator)
+  result = if options.is_dry_run { rechecking.preview() } else { rechecking.carry_out() }
   report = result else return io.report(1, "shelf: no input reached a checkpoint")
   as_cleanup(() => io.write_stdout(report))
-  if job.has_failures() { 1 } else { 0 }
+  if rechecking.has_failures() { 1 } else { 0 }
 }
 
 fn run(shelf: Path, action: Action) -> u8 {
@@ -242,7 +243,7 @@ fn run(shelf: Path, action: Action) -> u8 {
     }
     :offer(files, options) => offer(shelf, files, options)
     :explore(options) => explore(shelf, options)
-    :lend(options) => lend(shelf, options)
+    :claim_input(options) => claim_input(shelf, options)
     :status => status(shelf)
     :checkpoints => checkpoints(shelf)
     :history(id) => history(shelf, id)
@@ -256,7 +257,7 @@ fn main() -> u8 {
   options = cli.read<Options>("shelf") catch e { return cli.report(e) }
 
   // `claim` has to outlast its tester, and then clean up.
-  grace = if options.action is :lend(_) { ending.time_to_finish + 5s } else { 5s }
+  grace = if options.action is :claim_input(_) { ending.time_to_finish + 5s } else { 5s }
   (exit_code, received) = sockets.until_signal([:int, :term, :hup], grace, () => {
     run(options.shelf.path(), options.action) catch e {
       if e is io.Error { reason: :closed, .. } { return closed_pipe_code }

@@ -42,7 +42,7 @@ pub fn Recheck.preview(edit self) -> Text? {
   claim io.File.lock never called
 
   @run_collection()
-  reports.recheck(@store.shelf, try @findings.outcome(@store.shelf))
+  reports.recheck(@store.shelf, try @findings.revision(@store.shelf))
 }
 
 // The caller holds the lock.
@@ -54,14 +54,14 @@ fn Recheck.take_effect(edit self) -> Text? {
 
   // The changes are those worked out for the shelf as it is, and are made if there are any.
   claim before Store.apply(store, changes) {
-    any Findings.outcome(_, shelf) returned some(outcome) {
-      identical(shelf, store.shelf) and identical(changes, outcome.changes)
+    any Findings.revision(_, shelf) returned some(revision) {
+      identical(shelf, store.shelf) and identical(changes, revision.changes)
     }
   }
 
   claim if succeeds and Store.apply never called {
-    every Findings.outcome(_, _) returned found {
-      if found is some(outcome) { outcome.changes.is_empty() }
+    every Findings.revision(_, _) returned found {
+      if found is some(revision) { revision.changes.is_empty() }
     }
   }
 
@@ -70,16 +70,16 @@ fn Recheck.take_effect(edit self) -> Text? {
     every id, bytes in old @failed { Store.keep_failed_input(_, id, bytes) returned _ }
   }
 
-  outcome = try @findings.outcome(@store.shelf)
-  report = reports.recheck(@store.shelf, outcome)
+  revision = try @findings.revision(@store.shelf)
+  report = reports.recheck(@store.shelf, revision)
 
   // The copies come first, since the changes may replace these inputs.
   for id, bytes in @failed { @store.keep_failed_input(id, bytes) }
-  if not outcome.changes.is_empty() {
+  if not revision.changes.is_empty() {
     var counts = Tallies.new()
-    counts.add_runs(outcome.shelf, outcome.runs)
+    counts.add_runs(revision.shelf, revision.runs)
     tallies.prepare_restart(@store, counts)
-    @store.apply(outcome.changes)
+    @store.apply(revision.changes)
   }
 
   as_cleanup(() => tallies.finish_restart(@store))

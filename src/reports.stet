@@ -1,7 +1,7 @@
 // What the commands print about a shelf.
 import unicode
 import ./claims { Claim }
-import ./findings { Outcome }
+import ./findings { Revision }
 import ./shelf { Change, Checkpoint, InputId, Shelf }
 import ./simulator { Failure }
 import ./tallies { Tallies }
@@ -117,13 +117,13 @@ pub fn failure(id: InputId, kind: Failure) -> Text {
 }
 
 // Has a line for each checkpoint that a recheck changes, and then the summary.
-pub fn recheck(before: Shelf, outcome: Outcome) -> Text {
+pub fn recheck(before: Shelf, revision: Revision) -> Text {
   var report = ""
-  for name, change in outcome.changes {
+  for name, change in revision.changes {
     report.add("{escaped(name)}: {describe(change, before.checkpoints.get(name))}\n")
   }
 
-  report + "{summary(outcome.shelf)}\n"
+  report + "{summary(revision.shelf)}\n"
 }
 
 fn describe(change: Change, before: Checkpoint?) -> Text {

@@ -208,14 +208,14 @@ test "a kept input that's gone isn't taken for one that was replaced" {
 }
 
 test "a process that knew an earlier shelf can't write to a new one in the same folder" {
-  var stale = new_store()
-  _ = stale.add("x", ["a"])
+  var earlier = new_store()
+  _ = earlier.add("x", ["a"])
   io.remove_tree("s/records")
   io.remove_tree("s/inputs")
   io.remove("s/records.sha256")
   var fresh = new_store()
   _ = fresh.add("y", ["b"])
-  expect stale.add("z", ["c"]) fails Problem.damaged(
+  expect earlier.add("z", ["c"]) fails Problem.damaged(
     "records/000001.json",
     "has changed since it was read",
   )
