@@ -3,7 +3,7 @@ import io
 import random { Rng }
 import tasks
 import ./shelf { InputId }
-import ./simulator { Failure }
+import ./simulator { Failure, print_errors }
 import ./tester { Tester, Verdict }
 import ./variation
 
@@ -119,7 +119,7 @@ fn Explorer.try_variation(edit self, bytes: [u8], parent: InputId?) -> InputId? 
       if @failures_shown.add(failure.label()) {
         example = @keep_example(failure, bytes)
         show("{origin}: {verdict.describe()}. {example}")
-        if not errors.is_blank() { io.print_error(errors.trim_end()) }
+        print_errors(errors)
       }
     }
     :nothing_gained | :not_repeated => {}

@@ -14,7 +14,7 @@ import ./guest
 import ./recheck { Recheck }
 import ./reports
 import ./shelf { InputId, Refusal }
-import ./simulator { Simulator }
+import ./simulator { Simulator, print_errors }
 import ./store
 import ./tallies
 import ./tester { Tester }
@@ -128,7 +128,7 @@ fn offer(shelf: Path, files: [cli.File], options: OfferOptions) -> u8 {
     verdict = tester.try_input(io.read(file.path()), options.parent)
     io.write_stdout("{printf.replace_control_chars(file.text())}: {verdict.describe()}\n")
     if verdict is :failed(_, errors) {
-      if not errors.is_blank() { io.print_error(errors.trim_end()) }
+      print_errors(errors)
       exit_code = 1
     }
   }

@@ -3,7 +3,7 @@ import io
 import ./findings { Findings, is_complete }
 import ./reports
 import ./shelf { InputId }
-import ./simulator { Simulator }
+import ./simulator { Simulator, print_errors }
 import ./store { Store }
 import ./tallies { Tallies }
 
@@ -119,7 +119,7 @@ fn Recheck.run_input(edit self, id: InputId, bytes: [u8]) {
       @findings.add(id, [])
       @failed[id] = copy bytes
       io.write_stdout(reports.failure(id, failure))
-      if not errors.is_blank() { io.print_error(errors.trim_end()) }
+      print_errors(errors)
     }
   }
 }

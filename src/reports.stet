@@ -112,9 +112,7 @@ pub fn status(shelf: Shelf, current: [Claim]) -> Text {
   "{totals}\n{unicode.format_table(rows, [:left, :right])}"
 }
 
-pub fn failure(id: InputId, kind: Failure) -> Text {
-  "input {id}: the command failed ({kind.label()})\n"
-}
+pub fn failure(id: InputId, kind: Failure) -> Text { "input {id}: {kind.describe()}\n" }
 
 // Has a line for each checkpoint that a recheck changes, and then the summary.
 pub fn recheck(before: Shelf, revision: Revision) -> Text {

@@ -1,5 +1,6 @@
 // Runs the supplied command on one input, and reads the checkpoints that it lists.
 import exec
+import io
 import sockets
 import ./command { CannotRun, CommandLine }
 
@@ -39,6 +40,13 @@ pub fn Failure.label(self) -> Text {
     :line_too_long => "line-too-long"
     :too_many_checkpoints => "too-many-checkpoints"
   }
+}
+
+pub fn Failure.describe(self) -> Text { "the command failed ({@label()})" }
+
+// Passes on what a failed run wrote to standard error, if it wrote anything.
+pub fn print_errors(errors: Str) {
+  if not errors.is_blank() { io.print_error(errors.trim_end()) }
 }
 
 // Fails if the command can't be started, or if this task is canceled.

@@ -28,7 +28,7 @@ pub fn Verdict.describe(self) -> Text {
     :admitted(id) => "admitted as {id}"
     :nothing_gained => "nothing gained"
     :not_repeated => "nothing gained, since a second run didn't reach the same checkpoints"
-    :failed(failure, _) => "the command failed ({failure.label()})"
+    :failed(failure, _) => failure.describe()
   }
 }
 
