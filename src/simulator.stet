@@ -76,10 +76,15 @@ pub fn Simulator.run_twice(self, input: [u8]) -> Outcome {
 
   first = @run(input)
   :reached(names) = first else return first
+  @run_again(input, names)
+}
+
+// Makes a second run, and returns those of the `first` run's names that it lists too.
+pub fn Simulator.run_again(self, input: [u8], first: [Text]) -> Outcome {
   second = @run(input)
   :reached(listed) = second else return second
   again = Set.of(listed)
-  :reached(names.filter(name => again.has(name)))
+  :reached(first.filter(name => again.has(name)))
 }
 
 pub spec fn has_failed_run() -> Bool { Simulator.run returned :failed(_, _) }

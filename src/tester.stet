@@ -77,12 +77,11 @@ pub fn Tester.try_input(edit self, bytes: [u8], parent: InputId?) -> Verdict {
   if @store.shelf.gains(bytes.size, reached).is_empty() { return :nothing_gained }
 
   // An input that reached a checkpoint by luck mustn't replace one that reaches it every time.
-  again = match @simulator.run(bytes) {
-    :reached(names) => Set.of(names)
+  repeated = match @simulator.run_again(bytes, reached) {
+    :reached(names) => names
     :failed(failure, errors) => return :failed(failure, errors)
   }
 
-  repeated = reached.filter(name => again.has(name))
   if @store.shelf.gains(bytes.size, repeated).is_empty() { return :not_repeated }
   id = @store.offer(Offer { bytes, reached: repeated, parent, tester: @name })
   :admitted(id else return :nothing_gained)
@@ -143,14 +142,17 @@ pub fn Tester.report_runs(edit self) {
 
   // A save that's interrupted may have taken effect, and these would then be added again.
   as_cleanup(() => tallies.save(@store, shared_counts))
-  @unreported.clear()
-  @unreported_bytes = 0
+  @forget_runs()
 }
 
 // A recheck starts the counts again, so the runs from before it are never added to them.
 fn Tester.drop_outdated_runs(edit self) {
   if @rechecks == @store.shelf.rechecks { return }
   @rechecks = @store.shelf.rechecks
+  @forget_runs()
+}
+
+fn Tester.forget_runs(edit self) {
   @unreported.clear()
   @unreported_bytes = 0
 }
