@@ -1,12 +1,4 @@
-// The shelf as a folder that many processes share.
-//
-//     shelf.lock           marks the folder as a shelf, and is locked by whoever changes it
-//     records/000007.json  the 7th admission or recheck. A record is never changed or removed
-//     records.sha256       a checksum for each record, so that a lost or edited one is noticed
-//     inputs/000007        the bytes of input 7, until it has been replaced
-//     failures/exit-3      a variation that made the simulator fail in that way
-//     failures/input-7     a copy of input 7, which failed in a recheck
-//     claims/, tallies     see claims.stet and tallies.stet
+// The shelf as a folder that many processes share. layout.stet lists its files.
 //
 // Saving a record is the one step that admits an input. The input's file is saved before that. The
 // record's checksum is added after, and only then are the files that it replaces removed. So a
@@ -16,11 +8,11 @@ import io
 import json { Json }
 import tasks
 import ./checksums { fingerprint }
+import ./layout {
+  checksums_file, failed_input_file, input_file, lock_file, parse_input_name, parse_record_name,
+  record_file, subfolders,
+}
 import ./shelf { Change, Input, InputId, Refusal, Shelf, is_gain, is_kept }
-
-const lock_name = "shelf.lock"
-const checksums_file = "records.sha256"
-const subfolders: List<Text> = ["records", "inputs", "claims", "failures"]
 
 // A wait for the lock that's shorter than this is never mentioned, or given up.
 const patience = 10s
@@ -66,8 +58,8 @@ pub fn create(path: Path) {
   folder = io.Folder.open_or_create(path)
 
   // The lock file comes first, so whatever another `create` has made is never seen without it.
-  if not folder.list_names().is_empty() and not folder.exists(lock_name) { fail Problem.not_empty }
-  _ = folder.open_to_write(lock_name)
+  if not folder.list_names().is_empty() and not folder.exists(lock_file) { fail Problem.not_empty }
+  _ = folder.open_to_write(lock_file)
   for name in subfolders { folder.make_folders(name) }
 }
 
@@ -88,12 +80,12 @@ pub fn open_to_edit(path: Path, deadline: MonotonicTime? = none) -> Store {
 }
 
 fn load(take folder: io.Folder) -> Store {
-  if not folder.exists(lock_name) { fail Problem.not_a_shelf }
+  if not folder.exists(lock_file) { fail Problem.not_a_shelf }
 
   // The listings come first, so that a file that's added meanwhile can't look like one after a gap.
   var store = Store { folder, shelf: Shelf.new() }
-  listed = store.names_in("records").filter_map(name => parse_id(try name.strip_suffix(".json")))
-  present = store.names_in("inputs").filter_map(parse_id)
+  listed = store.names_in("records").filter_map(parse_record_name)
+  present = store.names_in("inputs").filter_map(parse_input_name)
   store.catch_up()
 
   // The next input may be waiting for its record, or may have been left by a crash. But only the
@@ -108,8 +100,6 @@ fn load(take folder: io.Folder) -> Store {
   store
 }
 
-fn record_file(number: Int) -> Text { "records/{number.zero_pad(6)}.json" }
-
 fn Store.record_count(self) -> Int { @shelf.inputs.size + @shelf.rechecks }
 
 fn Store.next_record_file(self) -> Text { record_file(@record_count() + 1) }
@@ -120,15 +110,6 @@ fn parse_record(saved: [u8]) -> Event? {
   }
 
   :admission(record)
-}
-
-pub fn input_file(id: InputId) -> Text { "inputs/{id.zero_pad(6)}" }
-
-pub fn example_file(kind: Str) -> Text { "failures/{kind}" }
-
-fn parse_id(name: Str) -> InputId? {
-  id = try InputId.of(try name.parse_digits(10))
-  if name == id.zero_pad(6) { id } else { none }
 }
 
 pub fn Store.read_if_there(self, file: Str) -> List<u8>? {
@@ -142,7 +123,7 @@ pub fn Store.names_in(self, subfolder: Str) -> List<Text> {
 
 // Fails if the lock file or a subfolder is something else, such as a link. Doesn't take the lock.
 pub fn Store.check_layout(self) {
-  _ = @folder.open(lock_name)
+  _ = @folder.open(lock_file)
   for name in subfolders { _ = @names_in(name) }
 }
 
@@ -201,7 +182,7 @@ pub fn Store.lock(edit self) -> io.File {
   claim if succeeds { last io.File.lock returned _ }
   claim before Store.save_checksums(_) { last io.File.lock returned _ }
 
-  lock = @folder.open_to_write(lock_name, create: false)
+  lock = @folder.open_to_write(lock_file, create: false)
   lock.lock(wait: patience) catch e {
     // It's also busy if the time to clean up after a signal has run out.
     if e.reason is not :busy or tasks.is_canceled() { fail e }
@@ -341,7 +322,7 @@ fn Store.save_recheck(self, changes: Map<Text, Change>) {
 // caller holds the lock. If the files and the records disagree in any other way, none is removed.
 fn Store.remove_unkept(self) {
   names = @names_in("inputs")
-  present = Set.of(names.filter_map(parse_id))
+  present = Set.of(names.filter_map(parse_input_name))
   kept = @shelf.kept()
   for id in kept {
     if not present.has(id) { fail Problem.damaged(input_file(id), "is missing") }
@@ -423,5 +404,5 @@ pub fn Store.save_example(edit self, file: Str, bytes: [u8], outdated: [u8]?) ->
 // Saves a copy of an input that failed in a recheck. The caller holds the lock.
 pub fn Store.keep_failed_input(self, id: InputId, bytes: [u8]) {
   @folder.make_folders("failures")
-  @folder.save("failures/input-{id}", bytes)
+  @folder.save(failed_input_file(id), bytes)
 }

@@ -1,10 +1,11 @@
 // One tester: it runs inputs through the simulator, and offers the useful ones to the shelf.
 import ./claims { Held }
+import ./layout { example_file }
 import ./shelf { InputId, is_gain }
 import ./simulator {
   Failure, Simulator, has_failed_run, is_always_listed, max_name_bytes, max_names, total_size,
 }
-import ./store { Offer, Store, example_file }
+import ./store { Offer, Store }
 import ./tallies
 
 // `unreported` counts the runs that have reached each checkpoint since the last `report_runs`. They
