@@ -5,28 +5,17 @@
 // crash can only leave too many inputs, or too few checksums. A recheck takes effect the same way.
 import file_trees
 import io
-import json { Json }
 import tasks
 import ./checksums { fingerprint }
 import ./layout {
   checksums_file, failed_input_file, input_file, lock_file, parse_input_name, parse_record_name,
   record_file, subfolders,
 }
+import ./records { AdmissionRecord, RecheckRecord, Record }
 import ./shelf { Change, Input, InputId, Refusal, Shelf, is_gain, is_kept }
 
 // A wait for the lock that's shorter than this is never mentioned, or given up.
 const patience = 10s
-
-// `gained` lists the checkpoints that the input added, restored or reached with fewer bytes.
-data Record { input: Input, gained: List<Text> }
-Record is Json { is_saved = true }
-
-// This is numbered among the admissions, so that a release which doesn't know of rechecks meets it,
-// can't read it and stops, even if it's already running.
-data RecheckRecord { recheck: Map<Text, Change> }
-RecheckRecord is Json { is_saved = true }
-
-type Event = admission(Record) | recheck(RecheckRecord)
 
 pub type Problem = not_a_shelf | not_empty | gave_up | damaged(file: Text, why: Literal)
 
@@ -104,14 +93,6 @@ fn Store.record_count(self) -> Int { @shelf.inputs.size + @shelf.rechecks }
 
 fn Store.next_record_file(self) -> Text { record_file(@record_count() + 1) }
 
-fn parse_record(saved: [u8]) -> Event? {
-  record = json.decode_saved<Record>(saved) catch _ {
-    return :recheck(json.decode_saved<RecheckRecord>(saved) catch _ { return none })
-  }
-
-  :admission(record)
-}
-
 pub fn Store.read_if_there(self, file: Str) -> List<u8>? {
   @folder.read(file) catch io.Error { reason: :missing, .. } { none }
 }
@@ -145,13 +126,13 @@ pub fn Store.catch_up(edit self) {
       return
     }
 
-    event = parse_record(saved) else fail Problem.damaged(file, "can't be read as a record")
+    record = records.decode(saved) else fail Problem.damaged(file, "can't be read as a record")
     found = fingerprint(saved)
     if expected.get(file) is some(checksum) and checksum != found {
       fail Problem.damaged(file, "doesn't match its checksum")
     }
 
-    @replay(event) catch _ {
+    @replay(record) catch _ {
       fail Problem.damaged(file, "doesn't follow from the records before it")
     }
 
@@ -166,13 +147,13 @@ pub fn Store.refresh(edit self) {
   if @folder.exists(@next_record_file()) { @catch_up() }
 }
 
-fn Store.replay(edit self, take event: Event) {
-  match event {
-    :admission(record) => {
-      _ = @shelf.admit(record.input, record.gained)
+fn Store.replay(edit self, take record: Record) {
+  match record {
+    :admission(admission) => {
+      _ = @shelf.admit(admission.input, admission.gained)
       @admission_numbers.push(@record_count())
     }
-    :recheck(record) => @shelf.apply(record.recheck)
+    :recheck(changes) => @shelf.apply(changes.recheck)
   }
 }
 
@@ -221,15 +202,15 @@ pub data Offer { bytes: [u8], reached: [Text], parent: InputId?, tester: Str }
 pub fn Store.offer(edit self, offer: Offer) -> InputId? {
   // The steps come in the order that's safe at a crash, and none is taken if the one before failed.
   claim before Store.save_input(_, _, _) { Store.lock returned _ }
-  claim before Store.save_record(_, id, _) { Store.save_input(_, id, _) returned _ }
+  claim before Store.save_admission(_, id, _) { Store.save_input(_, id, _) returned _ }
   claim before Store.remove_input(_, _) {
-    Store.save_record returned _
-      and after Store.save_record(_, _, _) returned _ { Store.save_checksums returned _ }
+    Store.save_admission returned _
+      and after Store.save_admission(_, _, _) returned _ { Store.save_checksums returned _ }
   }
 
   // What's saved is what was offered.
   claim before Store.save_input(_, _, bytes) { bytes == offer.bytes }
-  claim before Store.save_record(_, _, record) {
+  claim before Store.save_admission(_, _, record) {
     record.input.size == offer.bytes.size
       and record.input.sha256 == fingerprint(offer.bytes)
       and record.input.parent == offer.parent
@@ -237,7 +218,7 @@ pub fn Store.offer(edit self, offer: Offer) -> InputId? {
   }
 
   // No gain is left out of the record, and an offer is only turned down if it has none.
-  claim before Store.save_record(store, _, record) {
+  claim before Store.save_admission(store, _, record) {
     every name in offer.reached {
       if is_gain(store.shelf, name, offer.bytes.size) { record.gained.has(name) }
     }
@@ -245,7 +226,7 @@ pub fn Store.offer(edit self, offer: Offer) -> InputId? {
 
   claim if succeeds {
     if result is some(id) {
-      Store.save_record(id: id) returned _
+      Store.save_admission(id: id) returned _
     } else {
       Store.save_input never called
         and every name in offer.reached { not is_gain(@shelf, name, offer.bytes.size) }
@@ -266,12 +247,12 @@ pub fn Store.offer(edit self, offer: Offer) -> InputId? {
     sha256: fingerprint(offer.bytes),
   }
 
-  record = Record { input, gained }
+  record = AdmissionRecord { input, gained }
 
   // Ctrl-C is the usual way to stop, and no other writer may come to finish these steps.
   as_cleanup(() => {
     @save_input(id, offer.bytes)
-    @save_record(id, record)
+    @save_admission(id, record)
     @catch_up()
     @save_checksums()
     @remove_unkept()
@@ -282,13 +263,13 @@ pub fn Store.offer(edit self, offer: Offer) -> InputId? {
 
 fn Store.save_input(self, id: InputId, bytes: [u8]) { @folder.save(input_file(id), bytes) }
 
-fn Store.save_record(self, id: InputId, record: Record) {
+fn Store.save_admission(self, id: InputId, record: AdmissionRecord) {
   // A record that broke the rules would make the shelf unreadable for everyone.
   proved require id == @shelf.inputs.size + 1 and (record.input.parent else 0) < id
   proved require not record.gained.is_empty()
   proved require every name in record.gained { is_gain(@shelf, name, record.input.size) }
 
-  @folder.save_new(@next_record_file(), "{json.encode(record)}\n")
+  @folder.save_new(@next_record_file(), record.encode())
 }
 
 // Makes a recheck's changes. The caller has held the lock since it worked them out.
@@ -315,7 +296,7 @@ pub fn Store.apply(edit self, changes: Map<Text, Change>) {
 
 fn Store.save_recheck(self, changes: Map<Text, Change>) {
   record = RecheckRecord { recheck: changes }
-  @folder.save_new(@next_record_file(), "{json.encode(record)}\n")
+  @folder.save_new(@next_record_file(), record.encode())
 }
 
 // Removes the inputs that have been replaced, and one that was never admitted or is half saved. The

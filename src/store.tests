@@ -1,3 +1,4 @@
+import json
 import system { FakeDisk }
 
 with Fs, Disk, FileInfo, FileControl = FakeDisk.new()
@@ -246,7 +247,7 @@ test "a recheck's record is where older releases look next, and isn't one that t
   _ = rechecked_store()
   saved = io.read_text("s/records/000004.json")
   expect saved == `{"recheck":{"b":{"held_by":1},"c":"stale","d":{"held_by":1}}}` + "\n"
-  expect json.decode_saved<Record>(saved) fails json.Error { .. }
+  expect json.decode_saved<AdmissionRecord>(saved) fails json.Error { .. }
 }
 
 test "a recheck's record that's lost or edited is noticed, and nothing is removed" {
