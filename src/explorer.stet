@@ -3,7 +3,7 @@ import io
 import random { Rng }
 import tasks
 import ./shelf { InputId }
-import ./simulator { Failure, print_errors }
+import ./simulator { print_errors }
 import ./tester { Tester, Verdict }
 import ./variation
 
@@ -117,7 +117,7 @@ fn Explorer.try_variation(edit self, bytes: [u8], parent: InputId?) -> InputId? 
     :failed(failure, errors) => {
       @failed += 1
       if @failures_shown.add(failure.label()) {
-        example = @keep_example(failure, bytes)
+        example = @tester.keep_example(failure, bytes)
         show("{origin}: {verdict.describe()}. {example}")
         print_errors(errors)
       }
@@ -126,17 +126,6 @@ fn Explorer.try_variation(edit self, bytes: [u8], parent: InputId?) -> InputId? 
   }
 
   none
-}
-
-// Returns a sentence that says where the example is.
-fn Explorer.keep_example(edit self, failure: Failure, bytes: [u8]) -> Text {
-  file = @tester.keep_example(failure, bytes) catch io.Error(e) {
-    // What can't be run or replaced is left for the user, and is no reason to stop exploring.
-    if e.reason is not :link | :is_folder | :not_file | :denied { fail e }
-    return "No example was kept: {e}"
-  }
-
-  "The shelf's {file} is an example"
 }
 
 // A buffered line could be flushed while we hold the shelf's lock, and then a slow reader, such as

@@ -1,5 +1,6 @@
 // Runs the collection through a simulator that may have changed, and brings the shelf into line.
 import io
+import ./failures
 import ./findings { Findings, is_complete }
 import ./reports
 import ./shelf { InputId }
@@ -67,14 +68,14 @@ fn Recheck.take_effect(edit self) -> Text? {
 
   // An input that failed isn't removed until it has been copied.
   claim before Store.apply(_, _) {
-    every id, bytes in old @failed { Store.keep_failed_input(_, id, bytes) returned _ }
+    every id, bytes in old @failed { failures.keep_failed_input(_, id, bytes) returned _ }
   }
 
   revision = try @findings.revision(@store.shelf)
   report = reports.recheck(@store.shelf, revision)
 
   // The copies come first, since the changes may replace these inputs.
-  for id, bytes in @failed { @store.keep_failed_input(id, bytes) }
+  for id, bytes in @failed { failures.keep_failed_input(@store, id, bytes) }
   if not revision.changes.is_empty() {
     var counts = Tallies.new()
     counts.add_runs(revision.shelf, revision.runs)

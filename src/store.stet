@@ -8,8 +8,8 @@ import io
 import tasks
 import ./checksums { fingerprint }
 import ./layout {
-  checksums_file, failed_input_file, input_file, lock_file, parse_input_name, parse_record_name,
-  record_file, subfolders,
+  checksums_file, input_file, lock_file, parse_input_name, parse_record_name, record_file,
+  subfolders,
 }
 import ./records { AdmissionRecord, RecheckRecord, Record }
 import ./shelf { Change, Input, InputId, Refusal, Shelf, is_gain, is_kept }
@@ -361,29 +361,4 @@ pub fn Store.read_input(edit self, id: InputId) -> List<u8>? {
   }
 
   bytes
-}
-
-// Saves an input that failed the simulator as `file`, in place of `outdated` or of nothing. Returns
-// false, and saves nothing, if that's no longer what is there.
-pub fn Store.save_example(edit self, file: Str, bytes: [u8], outdated: [u8]?) -> Bool {
-  @folder.make_folders("failures")  // The user may have removed it, to get new examples.
-  if outdated is none {
-    @folder.save_new(file, bytes) catch e {
-      if e.reason is :exists { return false }
-      if e.reason is not :busy { fail e }  // If it's busy, another tester is saving one right now.
-    }
-
-    return true
-  }
-
-  _lock = @lock()
-  if @read_if_there(file) != outdated { return false }
-  @folder.save(file, bytes)
-  true
-}
-
-// Saves a copy of an input that failed in a recheck. The caller holds the lock.
-pub fn Store.keep_failed_input(self, id: InputId, bytes: [u8]) {
-  @folder.make_folders("failures")
-  @folder.save(failed_input_file(id), bytes)
 }

@@ -1,6 +1,6 @@
 // One tester: it runs inputs through the simulator, and offers the useful ones to the shelf.
 import ./claims { Held }
-import ./layout { example_file }
+import ./failures
 import ./shelf { InputId, is_gain }
 import ./simulator {
   Failure, Simulator, has_failed_run, is_always_listed, max_name_bytes, max_names, total_size,
@@ -88,32 +88,9 @@ pub fn Tester.try_input(edit self, bytes: [u8], parent: InputId?) -> Verdict {
   :admitted(id else return :nothing_gained)
 }
 
-// Sees that the shelf has an example of the way that these bytes have just failed, and returns its
-// file.
+// Returns a sentence that says where the example is, or why there's none.
 pub fn Tester.keep_example(edit self, failure: Failure, bytes: [u8]) -> Text {
-  // An old example stays if it has just failed in this way, and is only replaced if it hasn't.
-  claim before Store.save_example(_, _, saved, outdated) {
-    saved == bytes
-      and if outdated is some(example) {
-        last Simulator.run(_, example) returned outcome
-          and not (outcome is :failed(seen, _) and seen == failure)
-      }
-  }
-
-  claim if succeeds {
-    last Store.save_example returned true or last Simulator.run returned :failed(failure, _)
-  }
-
-  // Another tester may save its own example meanwhile, which is then judged in turn.
-  file = example_file(failure.label())
-  loop {
-    example = @store.read_if_there(file)
-    if example is some(known) and @simulator.run(known) is :failed(seen, _) and seen == failure {
-      return file
-    }
-
-    if @store.save_example(file, bytes, example) { return file }
-  }
+  failures.keep_example(edit @store, @simulator, failure, bytes)
 }
 
 fn Tester.count_run(edit self, reached: [Text]) {
