@@ -6,7 +6,7 @@
 import file_trees
 import io
 import tasks
-import ./checksums { fingerprint }
+import ./checksums { Checksums, fingerprint }
 import ./layout {
   checksums_file, input_file, lock_file, parse_input_name, parse_record_name, record_file,
   subfolders,
@@ -36,7 +36,7 @@ pub type Store {
   pub readonly folder: io.Folder,
   pub readonly shelf: Shelf,
   last_record: List<u8> = [],
-  checksums: List<u8> = [],
+  checksums: Checksums = Checksums.new(),
   // The number of each input's record.
   admission_numbers: List<Int> = [],
   deadline: MonotonicTime = MonotonicTime.distant_future(),
@@ -117,8 +117,7 @@ pub fn Store.catch_up(edit self) {
   }
 
   // The checksums are read first, since each is written after its record.
-  listed = @read_if_there(checksums_file) else []
-  expected = checksums.parse(listed.strip_prefix(@checksums) else listed)
+  expected = @checksums.read_further(@folder)
   loop {
     file = @next_record_file()
     saved = @read_if_there(file) else {
@@ -137,7 +136,7 @@ pub fn Store.catch_up(edit self) {
     }
 
     @last_record = saved
-    @checksums.extend(checksums.line(file, found))
+    @checksums.add(file, found)
   }
 }
 
@@ -161,7 +160,7 @@ fn Store.replay(edit self, take record: Record) {
 pub fn Store.lock(edit self) -> io.File {
   // However the wait ends, nothing goes on without the lock.
   claim if succeeds { last io.File.lock returned _ }
-  claim before Store.save_checksums(_) { last io.File.lock returned _ }
+  claim before Checksums.save(_, _) { last io.File.lock returned _ }
 
   lock = @folder.open_to_write(lock_file, create: false)
   lock.lock(wait: patience) catch e {
@@ -178,22 +177,8 @@ pub fn Store.lock(edit self) -> io.File {
 
   // A writer may have been killed before its record was durable, and we're about to rely on it.
   @folder.sync("records")
-  @save_checksums()
+  @checksums.save(@folder)
   lock
-}
-
-// Adds the checksums that aren't on disk yet. The caller holds the lock, and has caught up with
-// records that are durable.
-fn Store.save_checksums(self) {
-  if @read_if_there(checksums_file) is some(saved) and @checksums.starts_with(saved) {
-    if saved.size == @checksums.size { return }
-    file = @folder.open_to_write(checksums_file, create: false)
-    file.write_at(saved.size, @checksums[saved.size..])
-    file.sync()
-  } else {
-    // The shelf is new, or a power cut has garbled the last addition.
-    @folder.save(checksums_file, @checksums)
-  }
 }
 
 pub data Offer { bytes: [u8], reached: [Text], parent: InputId?, tester: Str }
@@ -205,7 +190,7 @@ pub fn Store.offer(edit self, offer: Offer) -> InputId? {
   claim before Store.save_admission(_, id, _) { Store.save_input(_, id, _) returned _ }
   claim before Store.remove_input(_, _) {
     Store.save_admission returned _
-      and after Store.save_admission(_, _, _) returned _ { Store.save_checksums returned _ }
+      and after Store.save_admission(_, _, _) returned _ { Checksums.save returned _ }
   }
 
   // What's saved is what was offered.
@@ -254,7 +239,7 @@ pub fn Store.offer(edit self, offer: Offer) -> InputId? {
     @save_input(id, offer.bytes)
     @save_admission(id, record)
     @catch_up()
-    @save_checksums()
+    @checksums.save(@folder)
     @remove_unkept()
   })
 
@@ -283,13 +268,13 @@ pub fn Store.apply(edit self, changes: Map<Text, Change>) {
   claim if succeeds { Store.save_recheck.calls.size == 1 }
   claim before Store.remove_input(_, _) {
     Store.save_recheck returned _
-      and after Store.save_recheck(_, _) returned _ { Store.save_checksums returned _ }
+      and after Store.save_recheck(_, _) returned _ { Checksums.save returned _ }
   }
 
   as_cleanup(() => {
     @save_recheck(changes)
     @catch_up()
-    @save_checksums()
+    @checksums.save(@folder)
     @remove_unkept()
   })
 }
