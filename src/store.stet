@@ -1,8 +1,8 @@
-// The shelf as a folder that many processes share. layout.stet lists its files.
-//
-// Saving a record is the one step that admits an input. The input's file is saved before that. The
-// record's checksum is added after, and only then are the files that it replaces removed. So a
-// crash can only leave too many inputs, or too few checksums. A recheck takes effect the same way.
+// The shelf as a folder that many processes share. This file opens it, and reads it without the
+// lock. store/locking.stet takes the lock, and store/changes.stet makes admissions and rechecks.
+// layout.stet lists the folder's files.
+part store/locking, store/changes
+
 import file_trees
 import io
 import tasks
@@ -13,9 +13,6 @@ import ./layout {
 }
 import ./records { AdmissionRecord, RecheckRecord, Record }
 import ./shelf { Change, Input, InputId, Refusal, Shelf, is_gain, is_kept }
-
-// A wait for the lock that's shorter than this is never mentioned, or given up.
-const patience = 10s
 
 pub type Problem = not_a_shelf | not_empty | gave_up | damaged(file: Text, why: Literal)
 
@@ -154,169 +151,6 @@ fn Store.replay(edit self, take record: Record) {
     }
     :recheck(changes) => @shelf.apply(changes.recheck)
   }
-}
-
-// Keeps other writers out until the result is dropped, and brings `shelf` up to date.
-pub fn Store.lock(edit self) -> io.File {
-  // However the wait ends, nothing goes on without the lock.
-  claim if succeeds { last io.File.lock returned _ }
-  claim before Checksums.save(_, _) { last io.File.lock returned _ }
-
-  lock = @folder.open_to_write(lock_file, create: false)
-  lock.lock(wait: patience) catch e {
-    // It's also busy if the time to clean up after a signal has run out.
-    if e.reason is not :busy or tasks.is_canceled() { fail e }
-    Log.line("shelf: waiting for the shelf's lock, which a suspended tester may have")
-
-    // Even a distant deadline isn't `forever`, for which the library prints a notice of its own.
-    time_left = max(@deadline - Clock.monotonic(), 0s)
-    lock.lock(wait: time_left) catch io.Error { reason: :busy, .. } { fail Problem.gave_up }
-  }
-
-  @catch_up()
-
-  // A writer may have been killed before its record was durable, and we're about to rely on it.
-  @folder.sync("records")
-  @checksums.save(@folder)
-  lock
-}
-
-pub data Offer { bytes: [u8], reached: [Text], parent: InputId?, tester: Str }
-
-// Admits the input if it gains anything over the shelf as it is now, and otherwise returns none.
-pub fn Store.offer(edit self, offer: Offer) -> InputId? {
-  // The steps come in the order that's safe at a crash, and none is taken if the one before failed.
-  claim before Store.save_input(_, _, _) { Store.lock returned _ }
-  claim before Store.save_admission(_, id, _) { Store.save_input(_, id, _) returned _ }
-  claim before Store.remove_input(_, _) {
-    Store.save_admission returned _
-      and after Store.save_admission(_, _, _) returned _ { Checksums.save returned _ }
-  }
-
-  // What's saved is what was offered.
-  claim before Store.save_input(_, _, bytes) { bytes == offer.bytes }
-  claim before Store.save_admission(_, _, record) {
-    record.input.size == offer.bytes.size
-      and record.input.sha256 == fingerprint(offer.bytes)
-      and record.input.parent == offer.parent
-      and every name in record.gained { offer.reached.has(name) }
-  }
-
-  // No gain is left out of the record, and an offer is only turned down if it has none.
-  claim before Store.save_admission(store, _, record) {
-    every name in offer.reached {
-      if is_gain(store.shelf, name, offer.bytes.size) { record.gained.has(name) }
-    }
-  }
-
-  claim if succeeds {
-    if result is some(id) {
-      Store.save_admission(id: id) returned _
-    } else {
-      Store.save_input never called
-        and every name in offer.reached { not is_gain(@shelf, name, offer.bytes.size) }
-    }
-  }
-
-  _lock = @lock()
-  if offer.parent is some(parent) and not @shelf.has_input(parent) { fail Refusal.unknown_parent }
-  size = offer.bytes.size
-  gained = @shelf.gains(size, offer.reached)
-  if gained.is_empty() { return none }
-
-  id = @shelf.next_id()
-  input = Input {
-    size,
-    parent: offer.parent,
-    tester: offer.tester,
-    sha256: fingerprint(offer.bytes),
-  }
-
-  record = AdmissionRecord { input, gained }
-
-  // Ctrl-C is the usual way to stop, and no other writer may come to finish these steps.
-  as_cleanup(() => {
-    @save_input(id, offer.bytes)
-    @save_admission(id, record)
-    @catch_up()
-    @checksums.save(@folder)
-    @remove_unkept()
-  })
-
-  id
-}
-
-fn Store.save_input(self, id: InputId, bytes: [u8]) { @folder.save(input_file(id), bytes) }
-
-fn Store.save_admission(self, id: InputId, record: AdmissionRecord) {
-  // A record that broke the rules would make the shelf unreadable for everyone.
-  proved require id == @shelf.inputs.size + 1 and (record.input.parent else 0) < id
-  proved require not record.gained.is_empty()
-  proved require every name in record.gained { is_gain(@shelf, name, record.input.size) }
-
-  @folder.save_new(@next_record_file(), record.encode())
-}
-
-// Makes a recheck's changes. The caller has held the lock since it worked them out.
-pub fn Store.apply(edit self, changes: Map<Text, Change>) {
-  // The record will be readable, and gives no checkpoint to an input whose file has been removed.
-  proved require every name, change in changes {
-    @shelf.allows(name, change) and if change is :held_by(id) { is_kept(@shelf, id) }
-  }
-
-  claim before Store.save_recheck(_, saved) { identical(saved, changes) }
-  claim if succeeds { Store.save_recheck.calls.size == 1 }
-  claim before Store.remove_input(_, _) {
-    Store.save_recheck returned _
-      and after Store.save_recheck(_, _) returned _ { Checksums.save returned _ }
-  }
-
-  as_cleanup(() => {
-    @save_recheck(changes)
-    @catch_up()
-    @checksums.save(@folder)
-    @remove_unkept()
-  })
-}
-
-fn Store.save_recheck(self, changes: Map<Text, Change>) {
-  record = RecheckRecord { recheck: changes }
-  @folder.save_new(@next_record_file(), record.encode())
-}
-
-// Removes the inputs that have been replaced, and one that was never admitted or is half saved. The
-// caller holds the lock. If the files and the records disagree in any other way, none is removed.
-fn Store.remove_unkept(self) {
-  names = @names_in("inputs")
-  present = Set.of(names.filter_map(parse_input_name))
-  kept = @shelf.kept()
-  for id in kept {
-    if not present.has(id) { fail Problem.damaged(input_file(id), "is missing") }
-  }
-
-  if present.any(id => id > @shelf.next_id()) {
-    fail Problem.damaged(@next_record_file(), "is missing")
-  }
-
-  for id in present {
-    if not kept.has(id) { @remove_input(id) }
-  }
-
-  for name in names { @remove_if_unfinished(name) }
-
-  // This also covers the removals of a process that was stopped before it got here.
-  @folder.sync("inputs")
-}
-
-fn Store.remove_input(self, id: InputId) {
-  // No checkpoint depends on the file.
-  proved require every _, checkpoint in @shelf.checkpoints { checkpoint.holder != id }
-
-  @folder.remove(input_file(id), durable: false)
-}
-
-fn Store.remove_if_unfinished(self, name: Str) {
-  if file_trees.is_unfinished(name) { @folder.remove("inputs/{name}", durable: false) }
 }
 
 // Returns the bytes of an admitted input, or none if another process has replaced and removed it.
