@@ -61,7 +61,8 @@ fn make_removable(path: Path) {
   })
 }
 
-// Starts a command, given as its program and arguments.
+// Starts the usher, or the tester under it, given as a program and its arguments. This is here
+// because package.stet lets no other module name a program to run.
 pub fn start_child(words: [Text], options: exec.Start) -> exec.Child {
   match exec.start(exec.any_program(words[0], words[1..]), options) {
     :started(child) => child

@@ -1,16 +1,14 @@
-// Job control for a tester, when `claim` has a terminal.
+// Job control for a tester, when `claim` has a terminal. guest.stet says how the pieces fit.
 //
-// The tester runs in a tree, so that its processes end with the claim whatever happens. A tree has
-// a process group of its own, and only a member can give that the terminal. So the tree is led by
-// an usher (usher.stet). This side decides when it gets the terminal, and shows the user's shell
-// what befalls the tester, by stopping or interrupting the job that `claim` is part of.
+// This side decides when the tester's tree gets the terminal, and shows the user's shell what
+// befalls the tester, by stopping or interrupting the job that `claim` is part of.
 import exec
 import net
 import sockets { SignalQueue }
 import tasks
 import unix { SignalKind }
-import ./ending { code_of_signal, complain, time_to_finish }
-import ./usher
+import ./guest { Ending, time_to_finish }
+import ./usher { code_of_signal }
 
 // A job that can be stopped has stopped within this time.
 const time_to_pause = 200ms
@@ -31,14 +29,17 @@ type Job {
   terminal: net.ConnId,
   group: Int,
   tree: exec.Child,
+  // The tree is to have the terminal whenever `claim` is in the foreground. Once set, it stays so.
   wants_terminal: Bool,
+  // The tree had the terminal when it was last started or resumed, so `claim` must take it back.
   has_lent_terminal: Bool,
+  // The terminal has sent the tree SIGINT, so it needs no SIGTERM as well.
   has_had_ctrl_c: Bool = false,
+  // The tree is in its time to finish, so `claim` no longer stops to wait for the terminal.
   is_stopping: Bool = false,
 }
 
-// Returns the tester's exit code as a shell would.
-pub fn run(terminal: net.Conn, command: Command, options: exec.Start) -> u8 {
+pub fn run(terminal: net.Conn, command: Command, options: exec.Start) -> Ending {
   // If `claim` is a job by itself, nobody else needs the terminal. In a script or a pipeline others
   // may, so there the tester doesn't get it until it asks.
   group = Process.identity().process_group
@@ -60,8 +61,7 @@ pub fn run(terminal: net.Conn, command: Command, options: exec.Start) -> u8 {
     if code is none { job.stop(signals) }
     job.reclaim_terminal()
     ended = code else fail NoTerminal {}
-    complaint = complaints.next() else return ended
-    complain(ended, complaint.utf8_lossy())
+    Ending { code: ended, complaint: complaints.next().map(bytes => bytes.utf8_lossy()) }
   })
 }
 

@@ -8,7 +8,6 @@ import unix
 import ./audit
 import ./claims
 import ./command { CommandLine }
-import ./ending
 import ./explorer { Explorer, Plan }
 import ./guest
 import ./recheck { Recheck }
@@ -110,6 +109,10 @@ RecheckOptions is cli.Cli {
 
 // What a shell reports for a program that's ended by SIGPIPE, as after `| head`.
 const closed_pipe_code: u8 = 141
+
+// After a signal, a command has this long to finish an admission and clean up, and is then ended.
+// It's the time that `as_cleanup` allows.
+const time_to_clean_up = 5s
 
 fn default_name() -> Text {
   pid = Process.pid()
@@ -256,8 +259,9 @@ fn main() -> u8 {
   if usher.is_usher() { return usher.run() }
   options = cli.read<Options>("shelf") catch e { return cli.report(e) }
 
-  // `claim` has to outlast its tester, and then clean up.
-  grace = if options.action is :claim_input(_) { ending.time_to_finish + 5s } else { 5s }
+  // `claim` has to outlast its tester, and can only then clean up.
+  time_for_tester = if options.action is :claim_input(_) { guest.time_to_finish } else { 0s }
+  grace = time_for_tester + time_to_clean_up
   (exit_code, received) = sockets.until_signal([:int, :term, :hup], grace, () => {
     run(options.shelf.path(), options.action) catch e {
       if e is io.Error { reason: :closed, .. } { return closed_pipe_code }

@@ -1,13 +1,13 @@
 // The usher is a second copy of this program, which leads a tester's tree when `claim` has a
-// terminal (see job.stet). It runs the tester in its own process group, takes the terminal for that
-// group when it's told to, and tells `claim` of the keys that only the group then gets.
+// terminal (see guest.stet). It runs the tester in its own process group, takes the terminal for
+// that group when it's told to, and tells `claim` of the keys that only the group then gets.
 import exec
 import net
 import sockets
 import tasks
 import unix { SignalKind }
 import ./command { CannotRun, start_child }
-import ./ending { code_of_signal, left_running, time_to_finish }
+import ./guest { left_running, time_to_finish }
 
 // This program is an usher if it's started under this name.
 const name = "shelf-usher"
@@ -72,6 +72,7 @@ pub fn run() -> u8 {
   }
 }
 
+// `is_stopping` is set once the tree has been asked to end, so its processes get time to finish.
 type Usher { claim_pid: Int, terminal: net.ConnId, tester: exec.Child, is_stopping: Bool = false }
 
 // Returns the tester's exit code.
@@ -115,3 +116,6 @@ fn Usher.handle(edit self, signal: SignalKind) {
 }
 
 fn Usher.has_terminal(self) -> Bool { Exec.foreground(@terminal) == :ok(Process.pid()) }
+
+// Returns the exit code that a shell gives for a process that a signal killed.
+pub fn code_of_signal(number: Int) -> u8 { u8(128 + number) }
