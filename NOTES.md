@@ -53,11 +53,10 @@ None.
 
 ### Claims and counts
 - A checkpoint's *attention* is the runs that reached it, counting those of every tester, plus 100
-  for each time it was claimed. The one with the least is claimed next, and a tie goes to the
-  oldest. Rule 6 comes first, and then that an input is shared only if every input is busy.
+  for each time it was claimed. A tie in attention goes to the oldest checkpoint.
 - With `--skip-stale`, the checkpoints that are passed over get no count, and a stale one that's
-  taken under rule 6 is chosen and counted as usual. Such a tester shares an input sooner than take
-  a stale checkpoint. An input that another tester has claimed for a stale checkpoint is still busy.
+  taken under rule 6 is chosen and counted as usual. An input that another tester has claimed for a
+  stale checkpoint still counts as busy.
 - A claim is on a checkpoint, and outlasts the replacement of its input, a recheck and the
   suspension of its tester.
 - On an empty shelf, `explore` varies the empty input, and `claim` fails.

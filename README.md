@@ -1,19 +1,59 @@
 # shelf
 
-Lets independent random testers on Linux pool the inputs that reach new behavior, in a shared
-folder. The shelf keeps the smallest known input for each checkpoint, steers testers toward rare
-checkpoints that nobody else is exploring, and records which input led to which. There's no server.
+`shelf` is a Linux program for a group that runs many random testers against its own simulator.
+Left alone, the testers keep rediscovering the same things. With `shelf`, they pool their useful
+inputs in a shared folder, called the shelf, and spread their effort toward rare cases. The result
+is a compact collection of tests, with a record of which input led to which. There's no server.
 
-## Try it
+- A **checkpoint** is a name for something that an input made the simulator do, such as `overflow`.
+  You supply a command that runs one input and prints the checkpoints that it reached.
+- A checkpoint's **holder** is the smallest input known to reach it. An input is *admitted* to the
+  shelf if it reaches a new checkpoint, or reaches one with fewer bytes than its holder. Once an
+  input holds nothing, it has been *replaced*: its bytes are deleted, and its record stays. The
+  input that reached a checkpoint first keeps the *credit* for it.
+- A **claim** tells the other testers that one is exploring a checkpoint, by varying its holder. A
+  tester is sent to a rarely reached checkpoint that nobody has claimed. If all are claimed, testers
+  share them, and nobody waits.
 
-Build it with `stet release -o out/shelf`. demo/fifo is a toy simulator of a queue.
+## Build a collection
 
+Run these from the project's top. demo/fifo is a toy simulator of a queue with eight slots. First
+build the program, make a shelf named pool, and offer it an input to start from:
+
+    stet release -o out/shelf
     out/shelf pool init
-    out/shelf pool offer --run demo/fifo demo/seed
+    out/shelf pool offer --run demo/fifo --name ann demo/seed
+
+`explore` is the built-in tester. It claims a checkpoint, tries random variations of its holder, and
+offers those that gain something:
+
+    out/shelf pool explore --run demo/fifo --name bo --runs 300 --seed 1
+
+It prints a line for each input that's admitted, and ends with these:
+
+    300 runs with seed 1: 10 admitted, 0 failed
+    12 checkpoints covered by 10 inputs (84 bytes)
+
+Now list the checkpoints, with the rarest first, and then the inputs that led to input 9, which
+overflows the queue:
+
+    out/shelf pool checkpoints
+    out/shelf pool history 9
+
+The history shows how many checkpoints each input *found* first, and how many it *holds* now:
+
+    input  parent  bytes  found  holds  tester
+        1       -     47      4      2  ann
+        2       1      0      0      1  bo
+        3       2      2      1      1  bo
+        6       3      7      4      1  bo
+        9       6      9      2      2  bo
+
+Any number of testers can use the shelf at once. This runs four, shows what each has claimed, and
+then checks that every holder still reaches its checkpoints:
+
     for n in 1 2 3 4; do out/shelf pool explore --run demo/fifo --for 10s & done
     sleep 2; out/shelf pool status; wait
-    out/shelf pool checkpoints
-    out/shelf pool history 5
     out/shelf pool check --run demo/fifo
 
 The collection is the plain files in pool/inputs/. To copy it while testers are running, hold the
@@ -21,22 +61,65 @@ shelf's lock:
 
     flock --shared pool/shelf.lock cp -r pool/inputs collection
 
+## How far you can trust it
+
+The shelf's rules are proved, as they apply to its records. No checkpoint is ever dropped, and each
+is credited to exactly one input. An input is admitted only if it gains something, and history is
+never rewritten. Given the list of current claims, a tester shares a checkpoint only if all are
+claimed.
+
+It's only tested that the files keep to those rules when testers run at once, are killed or lose
+power. Finding the current claims, running your commands and printing the reports are only tested
+too. [What's proved](#whats-proved) and [What's only tested](#whats-only-tested) have the full
+lists. Read the [limits](#limits) before you rely on a shelf.
+
+## Commands
+
+| `shelf SHELF …` | |
+|-|-|
+| `init` | Makes an empty shelf |
+| `offer --run COMMAND FILE…` | Runs each file, and admits it if it adds a checkpoint, or reaches one that's stale or with fewer bytes |
+| `explore --run COMMAND [--skip-stale]` | Claims inputs and offers random variations, until `--for`, `--runs` or Ctrl-C |
+| `claim --tester COMMAND [--skip-stale]` | Claims an input for as long as a tester of your own runs |
+| `status` | Shows the totals, and who is exploring what |
+| `checkpoints` | Lists each checkpoint, rarest first, with the input that reached it *first* and its *holder*, the smallest |
+| `history [ID]` | Lists every input ever admitted, or those that led to ID, with how many checkpoints each *found* first and *holds* now |
+| `check [--run COMMAND]` | Checks the records, the collection's files, the tallies and the claims, and that each input still reaches what it holds |
+| `recheck --run COMMAND [--dry-run]` | Runs the collection again, and gives each checkpoint to the smallest input that now reaches it |
+
+Add `--help` to a command to see all of its options. A checkpoint is *stale* if a recheck found that
+no input reaches it any more, as [Changing simulator](#changing-simulator) explains.
+
 ## Your simulator
 
 `--run` takes a command line, which is split by a shell's rules for quotes but isn't run by a shell.
 The command gets the input on standard input, and each `{}` becomes the absolute path of a copy, as
 in `--run './sim --stimulus {}'`. It prints the name of each checkpoint that it reached on a line of
-its own, prints nothing else there, and exits with 0 within `--timeout` (10s). An input that makes
-it fail isn't admitted, and `explore` keeps one example of each kind of failure in pool/failures/.
-When it first meets a kind that already has an example, it runs that once. If it no longer fails in
-that way, the input that has just failed takes its place.
+its own, prints nothing else there, and exits with 0 within `--timeout` (10s). An input that looks
+useful is run a second time, and only the checkpoints that both runs list count.
+
+An input that makes the command fail isn't admitted, and `explore` keeps one example of each kind of
+failure in pool/failures/. When it first meets a kind that already has an example, it runs that
+once. If the example no longer fails in that way, the input that has just failed takes its place.
 
 Every run finds its copy alone in a new temporary folder, which is removed afterward with whatever
 the run left there. Files that a simulator keeps anywhere else are yours to clear.
 
-One run may list at most 1,000,000 different names, of at most 100,000,000 bytes in all once they're
-trimmed. Repeats don't count. Beyond either limit, the run fails as `too-many-checkpoints`. The
-shelf itself has no such limit.
+`checkpoints`, `status`, `check` and `recheck` show a control character or a direction mark in a
+checkpoint's name by its code, as in `\u{1}` or `\u{202e}`. Records and `SHELF_CHECKPOINT` have the
+real name.
+
+## A tester of your own
+
+`claim` holds a claim for as long as your tester runs. The tester gets its input as the simulator
+does, with the input's id in `SHELF_PARENT` and the checkpoint in `SHELF_CHECKPOINT`. This one makes
+a single variation, and offers it:
+
+    out/shelf pool claim --tester 'sh -c "{ cat; echo fr; } > mine &&
+      out/shelf pool offer --run demo/fifo --parent $SHELF_PARENT mine"'
+
+`claim` exits with its tester's code. Any process that the tester leaves running is killed and
+reported, and then 0 becomes 1.
 
 ## Changing simulator
 
@@ -44,9 +127,9 @@ When the design changes, some inputs stop reaching the checkpoints that they hol
 shelf over, with its history and credit:
 
 1. Stop the testers that run the old simulator.
-2. Preview the changes. This changes nothing, and never waits for the lock.
-3. Recheck. Testers on the new simulator may start before this ends, and don't wait for its runs.
-   If they admit inputs faster than it can run them, it keeps going. Stopping them lets it finish.
+2. Preview the changes with `recheck --dry-run`. This changes nothing, and never waits for the lock.
+3. Run `recheck`. Testers on the new simulator may start before it ends, and don't wait for its
+   runs, but that has [limits](#limits).
 4. Look in pool/failures/, where `input-ID` is a copy of each input that failed.
 5. Go on exploring with the new simulator. If the change has put the stale checkpoints out of reach
    for good, give `explore` and `claim` the option `--skip-stale`, or those will look the rarest and
@@ -87,37 +170,18 @@ doesn't share. What it offers is admitted like any other input, even for a stale
 option isn't kept on the shelf, so testers with and without it can work side by side.
 
 If the shelf has inputs and none reaches anything, the simulator is probably broken, so `recheck`
-changes nothing and exits with 1. Once a recheck has changed a checkpoint, releases from before
-`recheck` refuse the shelf as damaged, so upgrade every tester first.
+changes nothing and exits with 1.
 
-## Commands
+## The lock, signals and terminals
 
-| `shelf SHELF …` | |
-|-|-|
-| `init` | Makes an empty shelf |
-| `offer --run COMMAND FILE…` | Runs each file, and admits it if it adds a checkpoint, or reaches one that's stale or with fewer bytes |
-| `explore --run COMMAND [--skip-stale]` | Claims inputs and offers random variations, until `--for`, `--runs` or Ctrl-C |
-| `claim --tester COMMAND [--skip-stale]` | Claims an input for as long as a tester of your own runs |
-| `status` | Shows the totals, and who is exploring what |
-| `checkpoints` | Lists each checkpoint, rarest first, with the input that reached it *first* and its *holder*, the smallest |
-| `history [ID]` | Lists every input ever admitted, or those that led to ID, with how many checkpoints each *found* first and *holds* now |
-| `check [--run COMMAND]` | Checks the records, the collection's files, the tallies and the claims, and that each input still reaches what it holds |
-| `recheck --run COMMAND [--dry-run]` | Runs the collection again, and gives each checkpoint to the smallest input that now reaches it |
+`offer`, `explore`, `claim` and `recheck` take turns with the shelf's lock, and wait for a tester
+that's suspended while it has it. But once `--for` is up, counting from the start of the command,
+and a wait has lasted 10 s, `explore` gives up and exits with 1. What it had admitted stays, and
+what it had yet to offer or count is lost.
 
-`checkpoints`, `status`, `check` and `recheck` show a control character or a direction mark in a
-checkpoint's name by its code, as in `\u{1}` or `\u{202e}`. Backslashes are shown as they are, so a
-name that itself spells `\u{1}` looks like the other. Records and `SHELF_CHECKPOINT` have the real
-name.
-
-A tester of your own gets its input as the simulator does, with the input's id in `SHELF_PARENT`
-and the checkpoint in `SHELF_CHECKPOINT`. This one makes a single variation:
-
-    out/shelf pool claim --tester 'sh -c "{ cat; echo fr; } > mine &&
-      out/shelf pool offer --run demo/fifo --parent $SHELF_PARENT mine"'
-
-`claim` exits with its tester's code. Any process that the tester leaves running is killed and
-reported, and then 0 becomes 1. At Ctrl-C, SIGTERM or SIGHUP, the tester and its processes get
-SIGTERM, and have 5 s to finish before they're killed. The claim lasts until they're gone.
+At Ctrl-C, SIGTERM or SIGHUP, `explore` stops within 5 s, and says so if a busy lock kept it from
+counting its latest runs. Under `claim`, the tester and its processes get SIGTERM, and have 5 s to
+finish before they're killed. The claim lasts until they're gone.
 
 At a terminal, a tester can prompt on /dev/tty and draw a screen, and Ctrl-Z and `fg` pause and
 resume it. It has the terminal from the start if `claim` is a job by itself and prints there. In a
@@ -125,8 +189,54 @@ script or a pipeline, it gets the terminal when it first needs it, as to read it
 settings. While it has the terminal, Ctrl-C reaches it as SIGINT in place of SIGTERM, and it has the
 same 5 s.
 
-So that its processes always end with the claim, a tester has a process group of its own. That has
-these limits:
+## Limits
+
+### Simulators
+
+- Two runs can't keep out a checkpoint that's listed by luck. If a list depends on luck, or on files
+  that an earlier run left outside its copy's folder, a good input can be deleted for one that
+  doesn't reach its checkpoints.
+- A simulator must wait for its own helpers, such as `tee`. If one is still running when it exits,
+  that's killed, and the run fails as `left-a-process-running`. A simulator can't read the terminal.
+- One run may list at most 1,000,000 different names, of at most 100,000,000 bytes in all once
+  they're trimmed. Repeats don't count. Beyond either limit, the run fails as
+  `too-many-checkpoints`. The shelf itself has no such limit.
+- Backslashes in a name are shown as they are, so a name that spells `\u{1}` looks like one that has
+  that control character.
+
+### Time and memory
+
+- `--for` doesn't cut a run short, so `explore` can go on well past it if `--timeout` is long. It
+  can also give up on a lock that's only busy, as with very many testers on a large shelf.
+- Offering the most that one run may list takes about 1 GB of memory, and rechecking it about
+  1.5 GB. A recheck also takes 4 bytes for each checkpoint that each input reaches, so 1,000 inputs
+  that each reach 100,000 take about 500 MB.
+
+### Rechecks
+
+- A recheck with a wrong command adds whatever that prints to the checkpoints, for good. Do the dry
+  run first.
+- A tester that starts before a recheck ends can replace an input that the recheck would have kept,
+  so that a checkpoint goes stale.
+- If testers admit inputs faster than a recheck can run them, it goes on until it has caught up.
+  Stopping them lets it finish.
+- Once a recheck has changed a checkpoint, releases from before `recheck` refuse the shelf as
+  damaged, so upgrade every tester first.
+
+### The shelf's folder
+
+- Removing or replacing shelf.lock while it's held can destroy an admitted input. Resume or kill the
+  tester that has it instead.
+- A copy made with hard links, as by `cp -al`, isn't separate: an admission to one shelf makes the
+  other look damaged. Copying a shelf back over its original can lose a checkpoint while `check`
+  says "ok".
+- For several users, give the folder to their group with `chmod g+ws` before `init`, and have them
+  all use `umask 002`. The modes that this gives the files are tested, but a real second user isn't,
+  and nor is sharing over NFS.
+
+### Your tester and the terminal
+
+So that its processes always end with the claim, a tester has a process group of its own.
 
 - While it has the terminal, the rest of its script or pipeline, such as a pager, can't use it. If
   `claim` gets SIGKILL just then, they don't get it back.
@@ -135,16 +245,6 @@ these limits:
   tester on the terminal. Run such testers in the foreground, one at a time.
 - As in a shell script, a command under `timeout` is stopped if it uses the terminal, and `claim`
   can't tell. Write `timeout --foreground`.
-
-Writers take turns with the shelf's lock, and wait for a tester that's suspended while it has it.
-But once `--for` is up, counting from the start of the command, and a wait has lasted 10 s,
-`explore` gives up and exits with 1. What it had admitted stays, and what it had yet to offer or
-count is lost. At Ctrl-C, SIGTERM or SIGHUP, `explore` stops within 5 s, and says so if a busy lock
-kept it from counting its latest runs.
-
-For several users, give the folder to their group with `chmod g+ws` before `init`, and have them
-all use `umask 002`. The modes that this gives the files are tested, but a real second user isn't,
-and nor is sharing over NFS.
 
 ## What's proved
 
@@ -168,7 +268,7 @@ These are about the shelf as its records describe it:
 - Given the list of current claims, a tester shares a checkpoint only if all are claimed, stale ones
   included. That holds with `--skip-stale` too.
 - It shares an input only if every input holds a claimed checkpoint. Of the checkpoints that these
-  two rules allow, it gets one with the least attention: its runs, plus 100 for each claim.
+  two rules allow, it gets one with the least attention, which NOTES.md defines.
 - With `--skip-stale`, it chooses in the same way among the checkpoints that aren't stale, so it may
   share an input while a stale checkpoint's is free. It gets a stale checkpoint only if that one is
   free and all that aren't stale are claimed, or if all are stale. The option changes only a choice
@@ -201,9 +301,7 @@ And these are about the steps of one process, whatever the disk and the simulato
 
 These proofs stop at the calls that lock, read, save and remove files, and that run the simulator.
 They say that the lock was taken, and not that it's still held, or what reaches the disk. And an
-input "reaches" whatever its runs listed. If a list also depends on luck, or on files that an
-earlier run left outside its copy's folder, a good input can be deleted for one that doesn't reach
-its checkpoints.
+input "reaches" whatever its runs listed.
 
 ## What's checked at run time
 
@@ -212,6 +310,8 @@ and each input that's read against its record's hash and size. A failure is repo
 That's meant for accidents, and won't stop someone who edits the checksums too.
 
 ## What's only tested
+
+These are tested, and not proved:
 
 - That the lock and those steps keep the rules when testers run at once, are killed or lose power.
   That's tested by simulated faults, and by real testers that are killed at random.
@@ -243,6 +343,4 @@ That's meant for accidents, and won't stop someone who edits the checksums too.
   variations and printing reports.
 
 Every command is tested on a shelf of 100,000 checkpoints and over 1,000 inputs, and `offer`,
-`check` and `recheck` on the most that one run may list. Offering that much takes about 1 GB of
-memory, and rechecking it about 1.5 GB. A recheck also takes 4 bytes for each checkpoint that each
-input reaches, so 1,000 inputs that each reach 100,000 take about 500 MB.
+`check` and `recheck` on the most that one run may list.

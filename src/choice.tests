@@ -69,7 +69,7 @@ test "it takes a free stale checkpoint sooner than share another, but doesn't sh
 type Few = Int where 0 <= it <= 2
 data Sketch { holder: Few, runs: Few, claims: Few, is_stale: Bool, is_claimed: Bool }
 
-// Ranks the checkpoints by the rules in NOTES.md, and returns the position of the best.
+// Ranks the checkpoints by the rules in README.md and NOTES.md, and returns the best's position.
 fn model_choice(sketches: [Sketch], skips_stale: Bool) -> Int? {
   positions = List.filled_by(sketches.size, at => at)
   positions.min_by(at => {
